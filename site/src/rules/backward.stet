@@ -2,6 +2,7 @@
 // the forward rules in both directions.
 import ./animals { Animal, den_owner, is_den }
 import ./forward { after, is_legal }
+import ./grid { Print }
 import ./scene { Move, Place, Scene }
 
 pub fn can_undo(scene: Scene, move: Move) -> Bool {
@@ -28,6 +29,22 @@ pub proof fn an_undo_matches_a_legal_move(scene: Scene, move: Move) {
   require can_undo(scene, move)
   claim is_legal(before(scene, move), move)
   claim after(before(scene, move), move) == scene
+}
+
+pub proof fn an_undo_erases_something(scene: Scene, move: Move) {
+  require can_undo(scene, move)
+  claim not move.prints.is_empty() or move.victim is not none
+}
+
+// An undo erases its own prints, once each, and leaves all the others as they were.
+pub proof fn an_undo_erases_just_its_prints(scene: Scene, move: Move, print: Print) {
+  require can_undo(scene, move)
+
+  spec uses_of_print = move.prints.count(other => other == print)
+  claim uses_of_print == Int(scene.has(print)) - Int(before(scene, move).has(print))
+
+  prove before(scene, move).has(print) == (scene.has(print) and not move.prints.has(print))
+  prove uses_of_print <= 1
 }
 
 // No possible past is refused.

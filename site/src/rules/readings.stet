@@ -42,7 +42,7 @@ fn add_longer_walks(scene: Scene, walk: Move, edit found: List<Move>) {
       continue
     }
 
-    longer = Move { ..walk, from: print.from, prints: [print] + walk.prints }
+    longer = Move { ..walk, from: print.from, prints: [print] + copy walk.prints }
     if longer.prints.size >= species.fewest_strides { found.push(longer) }
     if longer.prints.size < species.most_strides { add_longer_walks(scene, longer, edit found) }
   }

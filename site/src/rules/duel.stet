@@ -1,0 +1,102 @@
+// A match, in which two sides take turns to undo a move.
+import ./animals { Animal, Side }
+import ./backward { before, can_undo }
+import ./grid { Print }
+import ./readings { undos }
+import ./scene { Move, Scene }
+import ./story { Story, leads_to }
+
+pub const homes_to_win = 3
+
+// `ahead` and `drawn` are for when the tracks run out before anyone has won.
+pub type Outcome = won(Side) | ahead(Side) | drawn
+
+// The moves that have been undone are kept in the order of the story, so the latest undo is first.
+pub type Duel {
+  pub readonly opening: Scene,
+  pub readonly scene: Scene,
+  pub readonly undone: List<Move>,
+  pub readonly turn: Side,
+}
+  // At every point in a match, the story so far replays exactly to the opening scene.
+  claim leads_to(@scene, @undone, @opening)
+  // A footprint has been erased once if it has gone since the opening, and otherwise never.
+  claim every print: Print {
+    times_erased(@undone, print) == Int(@opening.has(print)) - Int(@scene.has(print))
+  }
+  // The same goes for the mark of a pounce.
+  claim every hare: Animal {
+    times_restored(@undone, hare)
+      == Int(@opening.place(hare).is_caught) - Int(@scene.place(hare).is_caught)
+  }
+
+spec fn times_erased(moves: [Move], print: Print) -> Int {
+  moves.sum(move => move.prints.count(other => other == print))
+}
+
+spec fn times_restored(moves: [Move], hare: Animal) -> Int {
+  moves.count(move => move.victim == hare)
+}
+
+pub proof fn nothing_is_erased_twice(duel: Duel, print: Print, hare: Animal) {
+  claim times_erased(duel.undone, print) <= 1
+  claim times_restored(duel.undone, hare) <= 1
+}
+
+pub fn Duel.new(opening: Scene) -> Duel {
+  claim result.opening == opening and result.undone.is_empty()
+
+  Duel { opening, scene: opening, undone: [], turn: next_to_move(opening, :russet) }
+}
+
+// A side that has nothing to undo waits.
+fn next_to_move(scene: Scene, due: Side) -> Side {
+  if undos(scene, due).is_empty() { due.rival() } else { due }
+}
+
+pub fn Duel.outcome(self) -> Outcome? {
+  for side in Side.all {
+    if @scene.home_count(side) >= homes_to_win { return :won(side) }
+  }
+
+  if not undos(@scene, @turn).is_empty() { return none }
+  lead = @scene.home_count(:russet) - @scene.home_count(:silver)
+  if lead == 0 {
+    :drawn
+  } else {
+    :ahead(if lead > 0 { :russet } else { :silver })
+  }
+}
+
+pub fn Duel.choices(self) -> List<Move> {
+  if @outcome() is none { undos(@scene, @turn) } else { [] }
+}
+
+// Returns false if the undo is refused.
+pub fn Duel.undo(edit self, move: Move) -> Bool {
+  spec is_open = every side: Side { old @scene.home_count(side) < 3 }
+  claim result == (is_open and move.animal.side == old @turn and can_undo(old @scene, move))
+  claim if result { @undone == [move] + old @undone } else { identical(self, old self) }
+  claim @opening == old @opening
+
+  if Side.all.any(side => @scene.home_count(side) >= homes_to_win) { return false }
+  if move.animal.side != @turn or not can_undo(@scene, move) { return false }
+  proof backward.an_undo_matches_a_legal_move(@scene, move)
+  prove every print: Print {
+    move.prints.count(other => other == print)
+      == Int(@scene.has(print)) - Int(before(@scene, move).has(print))
+  } by {
+    backward.an_undo_erases_just_its_prints(@scene, move, print)
+  }
+
+  @scene = before(@scene, move)
+  @undone.insert(0, move)
+  @turn = next_to_move(@scene, @turn.rival())
+  true
+}
+
+pub fn Duel.story(self) -> Story {
+  claim leads_to(result.start, result.moves, @opening)
+
+  Story { start: @scene, moves: @undone }
+}

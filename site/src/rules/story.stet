@@ -1,0 +1,19 @@
+// A story is a scene, and the moves that were made from it.
+import ./forward { after, is_legal }
+import ./scene { Move, Scene }
+
+pub data Story { start: Scene, moves: List<Move> = [] }
+
+// Whether each move is legal in its turn, and together they lead from `start` to exactly `end`.
+pub spec fn leads_to(start: Scene, moves: [Move], end: Scene) -> Bool {
+  first = moves.first() else return start == end
+  is_legal(start, first) and leads_to(after(start, first), moves[1..], end)
+}
+
+// Plays moves by the forward rules. This is none if one of them isn't legal.
+pub fn replay(start: Scene, moves: [Move]) -> Scene? {
+  claim every end: Scene { (result == end) == leads_to(start, moves, end) }
+
+  first = moves.first() else return start
+  if is_legal(start, first) { replay(after(start, first), moves[1..]) } else { none }
+}
