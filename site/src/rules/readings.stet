@@ -5,11 +5,13 @@ import ./grid { Heading, Spot }
 import ./scene { Move, Place, Scene, pounce_length }
 
 pub fn undos(scene: Scene, side: Side) -> List<Move> {
+  claim every move in result { move.animal.side == side and can_undo(scene, move) }
+
   Animal.all.filter(animal => animal.side == side).flat_map(animal => undos_of(scene, animal))
 }
 
 pub fn undos_of(scene: Scene, animal: Animal) -> List<Move> {
-  claim every move in result { can_undo(scene, move) }
+  claim every move in result { move.animal == animal and can_undo(scene, move) }
 
   arrivals(scene, animal, scene.place(animal).spot).filter(move => can_undo(scene, move))
 }
@@ -17,6 +19,8 @@ pub fn undos_of(scene: Scene, animal: Animal) -> List<Move> {
 // The moves by which the marks on the snow could have brought an animal to a spot, whoever may be
 // in the way.
 pub fn arrivals(scene: Scene, animal: Animal, to: Spot) -> List<Move> {
+  claim every move in result { move.animal == animal }
+
   var found = List<Move>()
   mark = Place { spot: to, is_caught: true }
   victim = Animal.all.first_where(other => scene.place(other) == mark) else {
@@ -34,6 +38,9 @@ pub fn arrivals(scene: Scene, animal: Animal, to: Spot) -> List<Move> {
 
 // Adds each walk that begins earlier than this one, and ends in the same way.
 fn add_longer_walks(scene: Scene, walk: Move, edit found: List<Move>) {
+  proved require every move in found { move.animal == walk.animal }
+  claim every move in found { move.animal == walk.animal }
+
   species = walk.animal.species
   for heading in Heading.all {
     print = grid.print_into(walk.from, heading) else continue

@@ -40,17 +40,18 @@ fn exact_way(scene: Scene, animal: Animal) -> List<Move>? {
 }
 
 // A breadth-first search over spots. It erases nothing, so a way that loops may use a print twice.
-fn rough_way(take scene: Scene, animal: Animal) -> List<Move>? {
+fn rough_way(scene: Scene, animal: Animal) -> List<Move>? {
   start = scene.place(animal)
   if start.is_caught { return none }
 
+  var supposed = copy scene
   var reached_by = List.filled<Move?>(spot_count, none)
   var queue: List<Spot> = [start.spot], searched = 0
   while queue.get(searched) is some(spot) {
     if is_den(spot) { return moves_to(spot, reached_by) }
     searched += 1
-    scene.put(animal, spot)
-    for move in undos_of(scene, animal) {
+    supposed.put(animal, spot)
+    for move in undos_of(supposed, animal) {
       if move.from == start.spot or reached_by[move.from] is not none { continue }
       queue.push(move.from)
       reached_by[move.from] = move

@@ -1,0 +1,121 @@
+// The computer's player. It's given a scene and nothing else, so it knows just what a person sees.
+import ../rules/animals { Animal, Side }
+import ../rules/backward { before, can_undo }
+import ../rules/duel { homes_to_win }
+import ../rules/readings { undos }
+import ../rules/scene { Move, Scene }
+import ./ways
+
+pub table Skill | title: Str | turns_ahead: Int {
+  cub           | "Cub"      | 0
+  tracker       | "Tracker"  | 2
+  elder         | "Elder"    | 8
+}
+
+// A search stops after judging this many scenes. A count, unlike a clock, is the same on any
+// device.
+const patience = 5_000
+
+// These are counted in undos.
+const cut_off_cost = 12
+const caught_cost = 5
+
+const winning_score = 10_000
+const beyond_any_score = 2 * winning_score
+
+pub fn choose(scene: Scene, side: Side, turns_ahead: Int) -> Move? uses nothing {
+  claim if result is some(move) { move.animal.side == side and can_undo(scene, move) }
+  claim (result is none) == undos(scene, side).is_empty()
+
+  moves = undos(scene, side)
+  if turns_ahead == 0 { return moves.min_by(move => hunch(scene, move)) }
+
+  var best = try moves.first(), search = Search {}
+  for depth in 1..=turns_ahead {
+    invariant moves.has(best)
+
+    best = search.best_move(scene, moves, best, depth)
+  }
+
+  best
+}
+
+// Without looking ahead, it takes the longest walk that doesn't leave the animal lost.
+fn hunch(scene: Scene, move: Move) -> (Bool, Int) {
+  (ways.rough_length(before(scene, move), move.animal) is none, -move.prints.size)
+}
+
+type Search { judgments_left: Int = patience }
+
+// The favorite is tried first, so that a search that's cut short can only improve on it.
+fn Search.best_move(
+  edit self,
+  scene: Scene,
+  moves: [Move],
+  take favorite: Move,
+  depth: Int,
+) -> Move {
+  claim result == favorite or moves.has(result)
+
+  var best = favorite, best_score = -beyond_any_score
+  for move in moves.sorted_by(other => other != favorite) {
+    invariant best == favorite or moves.has(best)
+
+    rival = move.animal.side.rival()
+    score = -@score(before(scene, move), rival, depth - 1, -beyond_any_score, -best_score)
+    if @judgments_left <= 0 { break }
+    if score > best_score {
+      best = move
+      best_score = score
+    }
+  }
+
+  best
+}
+
+// What a scene is worth to the side whose turn it is, by alpha-beta search between two bounds.
+fn Search.score(edit self, scene: Scene, side: Side, depth: Int, floor: Int, ceiling: Int) -> Int {
+  // A loss that comes later is a little less bad.
+  if scene.home_count(side.rival()) >= homes_to_win { return -winning_score - depth }
+  if @judgments_left <= 0 { return floor }
+  if depth == 0 {
+    @judgments_left -= 1
+    return work_left(scene, side.rival()) - work_left(scene, side)
+  }
+
+  moves = undos(scene, side)
+  if moves.is_empty() {
+    if undos(scene, side.rival()).is_empty() { return score_without_tracks(scene, side) }
+    return -@score(scene, side.rival(), depth - 1, -ceiling, -floor)
+  }
+
+  var best = floor
+  for move in moves.sorted_by(other => -other.prints.size) {
+    best = max(best, -@score(before(scene, move), side.rival(), depth - 1, -ceiling, -best))
+    if best >= ceiling { break }
+  }
+
+  best
+}
+
+fn score_without_tracks(scene: Scene, side: Side) -> Int {
+  (scene.home_count(side) - scene.home_count(side.rival())).clamp(-1, 1) * winning_score / 2
+}
+
+// The three nearest animals are what matter, but it's worth a little to have one to spare.
+fn work_left(scene: Scene, side: Side) -> Int {
+  costs =
+    Animal.all.filter(animal => animal.side == side).map(animal => cost(scene, animal)).sorted()
+  8 * costs[..homes_to_win].sum() + costs[homes_to_win]
+}
+
+fn cost(scene: Scene, animal: Animal) -> Int {
+  // An animal that's home can't be cut off, which is worth an extra undo.
+  if scene.is_home(animal) { return -1 }
+  place = scene.place(animal)
+  if not place.is_caught { return ways.rough_length(scene, animal) else cut_off_cost }
+
+  var restored = scene
+  restored.put(animal, place.spot)
+  min(cost(restored, animal) + caught_cost, cut_off_cost)
+}
