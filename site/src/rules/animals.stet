@@ -31,6 +31,8 @@ pub table Animal | title: Str | side: Side | species: Species {
 
 pub const animal_count = 10
 
+pub fn Side.animals(self) -> List<Animal> { Animal.all.filter(animal => animal.side == self) }
+
 // Foxes and stoats hunt the other side's hares.
 pub fn Animal.hunts(self, other: Animal) -> Bool {
   @species != :hare and other.species == :hare and other.side != @side

@@ -7,7 +7,7 @@ import ./scene { Move, Place, Scene, pounce_length }
 pub fn undos(scene: Scene, side: Side) -> List<Move> {
   claim every move in result { move.animal.side == side and can_undo(scene, move) }
 
-  Animal.all.filter(animal => animal.side == side).flat_map(animal => undos_of(scene, animal))
+  side.animals().flat_map(animal => undos_of(scene, animal))
 }
 
 pub fn undos_of(scene: Scene, animal: Animal) -> List<Move> {

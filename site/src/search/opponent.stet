@@ -104,8 +104,7 @@ fn score_without_tracks(scene: Scene, side: Side) -> Int {
 
 // The three nearest animals are what matter, but it's worth a little to have one to spare.
 fn work_left(scene: Scene, side: Side) -> Int {
-  costs =
-    Animal.all.filter(animal => animal.side == side).map(animal => cost(scene, animal)).sorted()
+  costs = side.animals().map(animal => cost(scene, animal)).sorted()
   8 * costs[..homes_to_win].sum() + costs[homes_to_win]
 }
 

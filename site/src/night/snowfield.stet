@@ -1,0 +1,62 @@
+// Each number names a snowfield, which is the first night from that seed that makes a close match.
+import random
+import ../rules/animals { Side }
+import ../rules/duel { Duel, homes_to_win }
+import ../rules/scene { Scene }
+import ../rules/story { Story, replay }
+import ../search/opponent
+import ../search/ways
+import ./wander
+
+pub const field_count = 9_999
+
+pub type FieldNumber = Int where 1 <= it <= field_count, "Choose a number from 1 to 9999."
+
+// The scene that a match opens on. The moves that led to it are thrown away.
+pub fn opening(number: FieldNumber) -> Scene { ending_of(true_story(number)) }
+
+pub fn true_story(number: FieldNumber) -> Story {
+  var rng = random.new(number)
+  loop {
+    night = wander.imagine_night(edit rng) else continue
+    ending = ending_of(night)
+    if is_even(ending) and makes_a_close_match(ending) { return night }
+  }
+}
+
+fn ending_of(night: Story) -> Scene {
+  replay(night.start, night.moves) else panic("a night is made of legal moves")
+}
+
+fn is_even(scene: Scene) -> Bool {
+  russet = race_length(scene, :russet) else return false
+  silver = race_length(scene, :silver) else return false
+
+  // Russet moves first, so it's never given the shorter race too.
+  0 <= russet - silver <= 1
+}
+
+// This is none if one of the survivors is cut off, or is just one undo from home.
+fn race_length(scene: Scene, side: Side) -> Int? {
+  var total = 0
+  for animal in side.animals() {
+    if scene.place(animal).is_caught { continue }
+    way = try ways.way_home(scene, animal)
+    if way.size < 2 { return none }
+    total += way.size
+  }
+
+  total
+}
+
+// In a quick rehearsal, a pounce has to be undone, and the loser has to be just one animal short.
+fn makes_a_close_match(scene: Scene) -> Bool {
+  var rehearsal = Duel(scene)
+  while rehearsal.outcome() is none {
+    move = opponent.choose(rehearsal.scene, rehearsal.turn, 1) else return false
+    if not rehearsal.undo(move) { return false }
+  }
+
+  rehearsal.undone.any(move => move.victim is not none)
+    and Side.all.sum(side => rehearsal.scene.home_count(side)) == 2 * homes_to_win - 1
+}
