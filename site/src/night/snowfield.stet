@@ -4,11 +4,16 @@ import ../rules/animals { Side }
 import ../rules/duel { Duel, homes_to_win }
 import ../rules/scene { Scene }
 import ../rules/story { Story, replay }
+import ../search/forecast { Forecast }
 import ../search/opponent
 import ../search/ways
 import ./wander
 
 pub const field_count = 9_999
+
+// These are counted in undos.
+const shortest_race = 9
+const shortest_rehearsal = 16
 
 pub type FieldNumber = Int where 1 <= it <= field_count, "Choose a number from 1 to 9999."
 
@@ -33,7 +38,7 @@ fn is_even(scene: Scene) -> Bool {
   silver = race_length(scene, :silver) else return false
 
   // Russet moves first, so it's never given the shorter race too.
-  0 <= russet - silver <= 1
+  silver >= shortest_race and 0 <= russet - silver <= 1
 }
 
 // This is none if one of the survivors is cut off, or is just one undo from home.
@@ -49,14 +54,18 @@ fn race_length(scene: Scene, side: Side) -> Int? {
   total
 }
 
-// In a quick rehearsal, a pounce has to be undone, and the loser has to be just one animal short.
+// A quick rehearsal has to show all that the game has: a pounce undone, a rival's trail used up,
+// and a loser who's just one animal short.
 fn makes_a_close_match(scene: Scene) -> Bool {
-  var rehearsal = Duel(scene)
+  var rehearsal = Duel(scene), is_contested = false
   while rehearsal.outcome() is none {
     move = opponent.choose(rehearsal.scene, rehearsal.turn, 1) else return false
+    is_contested = is_contested or Forecast(rehearsal.scene, move).hinders_a_rival()
     if not rehearsal.undo(move) { return false }
   }
 
-  rehearsal.undone.any(move => move.victim is not none)
+  is_contested
+    and rehearsal.undone.size >= shortest_rehearsal
+    and rehearsal.undone.any(move => move.victim is not none)
     and Side.all.sum(side => rehearsal.scene.home_count(side)) == 2 * homes_to_win - 1
 }
