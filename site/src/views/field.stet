@@ -1,0 +1,36 @@
+// The snowfield, as a stack of canvases.
+import browser
+import ../picture/brush
+import ../picture/scenery
+import ../picture/tracks
+import ../state/game
+
+pub view Field() {
+  <div class="field">
+    <canvas aria-hidden="true" on.mount={await keep_scenery_painted(element)}></canvas>
+    <canvas
+      id="board"
+      role="img"
+      aria-label="The snowfield"
+      on.mount={await keep_board_drawn(element)}
+    ></canvas>
+  </div>
+}
+
+fn keep_scenery_painted(canvas: HTMLCanvasElement) {
+  pen = canvas.get_context("2d") else return
+  loop {
+    if brush.fit(canvas, pen) { scenery.paint(pen) }
+    _ = await Window.next_frame()
+  }
+}
+
+fn keep_board_drawn(canvas: HTMLCanvasElement) {
+  pen = canvas.get_context("2d") else return
+  loop {
+    _ = await Window.next_frame()
+    _ = brush.fit(canvas, pen)
+    brush.wipe(pen)
+    if game.duel is some(duel) { tracks.draw_all(pen, duel.scene, []) }
+  }
+}
