@@ -2,7 +2,7 @@
 import browser
 import ../picture/brush
 import ../picture/scenery
-import ../picture/tracks
+import ../picture/board { Tableau }
 import ../state/game
 
 pub view Field() {
@@ -28,9 +28,9 @@ fn keep_scenery_painted(canvas: HTMLCanvasElement) {
 fn keep_board_drawn(canvas: HTMLCanvasElement) {
   pen = canvas.get_context("2d") else return
   loop {
-    _ = await Window.next_frame()
+    now = await Window.next_frame()
     _ = brush.fit(canvas, pen)
     brush.wipe(pen)
-    if game.duel is some(duel) { tracks.draw_all(pen, duel.scene, []) }
+    if game.duel is some(duel) { board.draw(pen, Tableau { scene: duel.scene }, now / 1000.0) }
   }
 }

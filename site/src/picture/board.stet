@@ -1,0 +1,72 @@
+// Draws one frame of everything that changes: the tracks, the pounce marks and the animals.
+import ../rules/animals { Animal }
+import ../rules/scene { Scene }
+import ./brush { Pen, side_color }
+import ./creatures
+import ./layout { point_of }
+import ./poses { Motion, Pose }
+import ./tracks
+
+// While a move is being shown, the scene is the earlier one, whichever way time is running.
+pub data Tableau { scene: Scene, motion: Motion? = none }
+
+// A hare that's been caught is left as a small, faint ghost.
+const ghost_opacity = 0.4
+
+pub fn draw(pen: Pen, tableau: Tableau, seconds: F64) {
+  tracks.draw_all(pen, tableau.scene, [])
+  if tableau.motion is some(motion) { draw_fresh_marks(pen, motion) }
+  for animal in Animal.all {
+    place = tableau.scene.place(animal)
+    if place.is_caught {
+      creatures.draw_pounce_mark(pen, animal, point_of(place.spot))
+    }
+  }
+
+  draw_animals(pen, tableau, seconds)
+}
+
+fn draw_fresh_marks(pen: Pen, motion: Motion) {
+  animal = motion.move.animal
+  for i, print in motion.move.prints {
+    tracks.draw_as(
+      pen,
+      print,
+      animal.species,
+      side_color(animal.side),
+      made: motion.strides_made() - F64(i),
+    )
+  }
+
+  if motion.move.victim is some(victim) {
+    creatures.draw_pounce_mark(pen, victim, point_of(motion.move.to), opacity: impact(motion))
+  }
+}
+
+// A pounce's victim fades over the second half of the leap.
+fn impact(motion: Motion) -> F64 { max(0.0, 2.0 * motion.progress - 1.0) }
+
+fn draw_animals(pen: Pen, tableau: Tableau, seconds: F64) {
+  for animal in Animal.all.sorted_by(other => tableau.depth_of(other)) {
+    fading = tableau.fading_of(animal)
+    pose = tableau.pose_of(animal)
+    shrunk = Pose { ..pose, sunk: max(pose.sunk, fading) }
+    creatures.draw(pen, animal, shrunk, seconds, opacity: 1.0 - (1.0 - ghost_opacity) * fading)
+  }
+}
+
+// The mover is drawn last, and the others from the back, with each hunter over its prey.
+fn Tableau.depth_of(self, animal: Animal) -> (Bool, Int, Bool) {
+  place = @scene.place(animal)
+  (@motion?.move.animal == animal, place.spot, not place.is_caught)
+}
+
+fn Tableau.pose_of(self, animal: Animal) -> Pose {
+  if @motion is some(motion) and motion.move.animal == animal { return motion.pose(@scene) }
+  poses.at_rest(@scene, animal, @scene.place(animal).spot)
+}
+
+fn Tableau.fading_of(self, animal: Animal) -> F64 {
+  if @motion is some(motion) and motion.move.victim == animal { return impact(motion) }
+  if @scene.place(animal).is_caught { 1.0 } else { 0.0 }
+}
