@@ -1,29 +1,69 @@
-// Draws one frame of everything that changes: the tracks, the pounce marks and the animals.
+// Draws one frame of everything that changes: the tracks, the pounce marks, the animals and the
+// hints.
 import ../rules/animals { Animal }
-import ../rules/scene { Scene }
+import ../rules/scene { Move, Scene }
+import ../search/forecast { Forecast }
 import ./brush { Pen, side_color }
 import ./creatures
+import ./hints
 import ./layout { point_of }
 import ./poses { Motion, Pose }
+import ./targets
 import ./tracks
 
 // While a move is being shown, the scene is the earlier one, whichever way time is running.
-pub data Tableau { scene: Scene, motion: Motion? = none }
+pub data Tableau {
+  scene: Scene,
+  motion: Motion? = none,
+  ready: List<Animal> = [],
+  picked: Animal? = none,
+  offers: List<Forecast> = [],
+  preview: Forecast? = none,
+  way: List<Move> = [],
+}
 
 // A hare that's been caught is left as a small, faint ghost.
 const ghost_opacity = 0.4
 
 pub fn draw(pen: Pen, tableau: Tableau, seconds: F64) {
-  tracks.draw_all(pen, tableau.scene, [])
+  hints.draw_way(pen, tableau.way, seconds)
+  tracks.draw_all(pen, tableau.scene, tableau.offers.flat_map(offer => offer.move.prints))
+  for offer in tableau.offers {
+    hints.draw_reading(pen, offer.move, tableau.preview == offer)
+  }
+
   if tableau.motion is some(motion) { draw_fresh_marks(pen, motion) }
   for animal in Animal.all {
     place = tableau.scene.place(animal)
     if place.is_caught {
       creatures.draw_pounce_mark(pen, animal, point_of(place.spot))
     }
+
+    if tableau.ready.has(animal) or tableau.picked == animal {
+      hints.draw_ring(pen, animal, point_of(place.spot), tableau.picked == animal, seconds)
+    }
   }
 
   draw_animals(pen, tableau, seconds)
+  draw_markers(pen, tableau)
+}
+
+fn draw_markers(pen: Pen, tableau: Tableau) {
+  moves = tableau.offers.map(offer => offer.move)
+  for i, offer in tableau.offers {
+    hints.draw_marker(
+      pen,
+      offer,
+      i + 1,
+      targets.marker_point(moves, offer.move),
+      tableau.preview == offer,
+    )
+  }
+
+  preview = tableau.preview else return
+  for setback in preview.setbacks {
+    hints.draw_setback(pen, setback, point_of(tableau.scene.place(setback.animal).spot))
+  }
 }
 
 fn draw_fresh_marks(pen: Pen, motion: Motion) {

@@ -32,3 +32,8 @@ pub fn along(print: Print, share: F64) -> Point {
   to = print.to() else panic("prints stay on the field")
   point_of(print.from).toward(point_of(to), share)
 }
+
+// Which way a trail leans as it leaves its first spot, stride by stride, for sorting from the west.
+pub fn eastness(prints: [Print]) -> List<Int> {
+  prints.map(print => 2 * print.heading.columns + print.heading.rows)
+}

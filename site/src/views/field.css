@@ -13,3 +13,12 @@ canvas {
   width: 100%;
   height: 100%;
 }
+
+#board {
+  touch-action: manipulation;
+  -webkit-tap-highlight-color: transparent;
+}
+
+.pointing {
+  cursor: pointer;
+}

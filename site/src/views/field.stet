@@ -1,9 +1,13 @@
 // The snowfield, as a stack of canvases.
 import browser
-import ../picture/brush
-import ../picture/scenery
 import ../picture/board { Tableau }
+import ../picture/brush
+import ../picture/layout { Point }
+import ../picture/scenery
+import ../picture/targets { Target }
 import ../state/game
+import ../state/picking
+import ../state/timing
 
 pub view Field() {
   <div class="field">
@@ -12,9 +16,30 @@ pub view Field() {
       id="board"
       role="img"
       aria-label="The snowfield"
+      class.pointing={picking.pointed is not none}
       on.mount={await keep_board_drawn(element)}
+      on.pointermove={if not event.touch { picking.point_to(target_of(event)) }}
+      on.pointerleave={if not event.touch { picking.point_to(none) }}
+      on.click={picking.press(target_of(event))}
     ></canvas>
   </div>
+}
+
+fn target_of(event: PointerEvent) -> Target? {
+  picking.target_at(Point { x: event.x, y: event.y } * (layout.width / event.width))
+}
+
+fn tableau() -> Tableau? {
+  duel = try game.duel
+  Tableau {
+    scene: duel.scene,
+    motion: game.rewinding,
+    ready: game.choices.map(move => move.animal),
+    picked: picking.picked,
+    offers: picking.offers,
+    preview: picking.preview,
+    way: picking.shown_way,
+  }
 }
 
 fn keep_scenery_painted(canvas: HTMLCanvasElement) {
@@ -31,6 +56,7 @@ fn keep_board_drawn(canvas: HTMLCanvasElement) {
     now = await Window.next_frame()
     _ = brush.fit(canvas, pen)
     brush.wipe(pen)
-    if game.duel is some(duel) { board.draw(pen, Tableau { scene: duel.scene }, now / 1000.0) }
+    seconds = if timing.prefers_stillness() { 0.0 } else { now / 1000.0 }
+    if tableau() is some(shown) { board.draw(pen, shown, seconds) }
   }
 }

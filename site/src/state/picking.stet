@@ -1,0 +1,60 @@
+// What a person is looking at while they choose an undo.
+import ../picture/layout { Point }
+import ../picture/targets { Target }
+import ../rules/animals { Animal }
+import ../rules/scene { Move }
+import ../search/forecast { Forecast }
+import ../search/ways
+import ./game
+
+// Any animal can be picked, to see its way home, but only one that can move has offers.
+pub var picked: Animal? = none
+pub var pointed: Target? = none
+
+pub live offers = list_offers()
+pub live preview: Forecast? = @offers.first_where(offer => @pointed == :undo(offer.move))
+pub live shown_way = find_shown_way()
+
+// Dead ends come last. The rest are in reading order, so that markers that share a spot are on the
+// same side as their prints.
+fn list_offers() -> List<Forecast> {
+  duel = game.duel else return []
+  moves = game.choices.filter(move => move.animal == @picked)
+  moves.map(move => Forecast(duel.scene, move)).sorted_by(offer => {
+    (offer.way is none, offer.move.from, layout.eastness(offer.move.prints))
+  })
+}
+
+fn find_shown_way() -> List<Move> {
+  if @preview is some(offer) { return [offer.move] + (offer.way else []) }
+  duel = game.duel else return []
+  animal = if @pointed is some(:animal(hovered)) { hovered } else { @picked else return [] }
+  ways.way_home(duel.scene, animal) else []
+}
+
+pub fn pick(animal: Animal?) {
+  @picked = animal
+  @pointed = none
+}
+
+pub fn point_to(target: Target?) { @pointed = target }
+
+pub fn target_at(at: Point) -> Target? {
+  duel = try game.duel
+  targets.target_at(at, duel.scene, @offers.map(offer => offer.move))
+}
+
+// A finger can't hover, so its first tap on a marker shows the undo and its second makes it.
+pub fn press(target: Target?) {
+  match target {
+    some(:undo(move)) => if @pointed == target { game.undo(move) } else { @pointed = target }
+    some(:animal(animal)) => pick(animal)
+    none => pick(none)
+  }
+}
+
+task forget_after_each_undo {
+  restart on game.duel
+
+  pick(none)
+}

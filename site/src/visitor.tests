@@ -1,0 +1,55 @@
+// Helpers for using the page as a person would. Spots are given by column and row from the middle.
+import test_tabs { BrowserTab, TestColor, css, open_blank_tab, wait }
+
+pub fn board() -> Text { css("#board") }
+
+pub fn open_game(is_phone: Bool = false) -> BrowserTab {
+  tab = open_blank_tab()
+  if is_phone { tab.add_touch_screen() }
+  if is_phone { tab.resize(390, 800, pixel_ratio: 2.0) } else { tab.resize(1400, 900) }
+  tab.visit("/")
+  tab.set_frame_rate(5)
+  settle()
+  tab
+}
+
+// Waits long enough for a frame to be drawn.
+pub fn settle() { wait(250ms) }
+
+// This is worked out apart from the page's own layout, so that a slip there shows.
+pub fn pixel_of(tab: BrowserTab, column: F64, row: F64) -> (F64, F64) {
+  scale = tab.bounding_box(board()).width / 1000.0
+  ((500.0 + 106.0 * column + 53.0 * row) * scale, (452.0 + 88.0 * row) * scale)
+}
+
+pub fn hover_at(tab: BrowserTab, column: F64, row: F64) {
+  (x, y) = pixel_of(tab, column, row)
+  tab.point_at(board(), x, y)
+}
+
+pub fn click_at(tab: BrowserTab, column: F64, row: F64) {
+  hover_at(tab, column, row)
+  tab.pointer_down()
+  tab.pointer_up()
+}
+
+pub fn tap_at(tab: BrowserTab, column: F64, row: F64) {
+  (x, y) = pixel_of(tab, column, row)
+  tab.finger_down(board(), x, y)
+  tab.finger_up()
+}
+
+pub type Ink = bare | print | russet | silver | other
+
+pub fn ink_at(tab: BrowserTab, column: F64, row: F64) -> Ink {
+  (x, y) = pixel_of(tab, column, row)
+  color = tab.color_at(board(), x, y)
+  if color.a == 0 { return :bare }
+  if is_near(color, 127, 144, 189) { return :print }
+  if is_near(color, 200, 72, 22) { return :russet }
+  if is_near(color, 28, 104, 178) { :silver } else { :other }
+}
+
+fn is_near(color: TestColor, red: Int, green: Int, blue: Int) -> Bool {
+  (color.r - red).abs() + (color.g - green).abs() + (color.b - blue).abs() < 75
+}
