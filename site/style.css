@@ -5,13 +5,97 @@
 :root {
   --font-heading: "Iowan Old Style", "Palatino Linotype", Palatino, Georgia, "Liberation Serif", serif;
   --radius: 10px;
+  --quiet: #aab6d6;
+  scrollbar-color: #46557f transparent;
 }
 
+.russet {
+  --side: #ffa877;
+  --side-light: #ffd3b8;
+  --side-deep: #c84816;
+}
+
+.silver {
+  --side: #8fc4ff;
+  --side-light: #bcdcff;
+  --side-deep: #1c68b2;
+}
+
+/* The field is as large as the window's height allows, and the panel stands beside it. */
 main {
-  min-height: 100dvh;
-  background: #111a30 radial-gradient(120% 90% at 30% 0%, #22325a, #111a30 70%) no-repeat;
   display: grid;
-  grid-template-columns: minmax(0, calc((100dvh - 2rem) * 1000 / 880));
+  grid-template:
+    "stage masthead" auto
+    "stage panel" minmax(0, 1fr)
+    / minmax(0, calc((100dvh - 2rem) * 1000 / 880)) 23rem;
   justify-content: center;
+  gap: 0.7rem 1.5rem;
+  height: 100dvh;
   padding: 1rem;
+  background: #111a30 radial-gradient(120% 90% at 30% 0%, #22325a, #111a30 70%) no-repeat;
+}
+
+.masthead {
+  grid-area: masthead;
+}
+
+h1 {
+  font-size: 1.8rem;
+  font-style: italic;
+  font-weight: normal;
+}
+
+.stage {
+  grid-area: stage;
+}
+
+aside {
+  display: flex;
+  flex-direction: column;
+  grid-area: panel;
+  gap: 0.7rem;
+  outline: none;
+}
+
+.details {
+  flex: 1;
+  min-height: 0;
+  padding: 0.8rem;
+  overflow-y: auto;
+  border-radius: 14px;
+  background: #ffffff0b;
+  font-size: 0.88rem;
+}
+
+.portrait {
+  width: 3.1rem;
+  height: 2.2rem;
+}
+
+/* A low window scrolls, while the field stays in view. */
+@media (max-height: 620px) {
+  main {
+    height: auto;
+    min-height: 100dvh;
+  }
+
+  .stage {
+    position: sticky;
+    top: 1rem;
+    align-self: start;
+  }
+}
+
+@media (max-width: 700px), (max-aspect-ratio: 1 / 1) {
+  main {
+    grid-template: "masthead" auto "stage" auto "panel" 1fr / minmax(0, 1fr);
+    height: auto;
+    min-height: 100dvh;
+    padding: 0.75rem;
+  }
+
+  .stage {
+    position: static;
+    margin-inline: -0.5rem;
+  }
 }

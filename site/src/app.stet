@@ -1,5 +1,24 @@
+import ./rules/animals { Side }
+import ./rules/duel { Duel }
+import ./state/game
+import ./state/picking
 import ./views/field { Field }
+import ./views/offers { Offers }
+import ./views/roster { Roster }
 
 view Page() {
-  <main class="dark"><Field/></main>
+  <main class="dark">
+    <header class="masthead"><h1>"Back Along the Footprints"</h1></header>
+    <div class="stage"><Field/></div>
+    <aside tabindex="-1">
+      if game.duel is some(duel) { <Match duel={duel}/> }
+    </aside>
+  </main>
+}
+
+view Match(duel: Duel) {
+  for side in Side.all { <Roster side={side} scene={duel.scene}/> }
+  <div class="details">
+    if picking.picked is some(animal) { <Offers animal={animal} scene={duel.scene}/> }
+  </div>
 }

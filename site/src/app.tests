@@ -1,5 +1,5 @@
 // On the first field, Ember stands at (0, 1), at the end of a straight trail from the west.
-import test_tabs { wait }
+import test_tabs { css, wait }
 import ./visitor { click_at, hover_at, ink_at, open_game, settle, tap_at }
 
 with test_tabs
@@ -42,4 +42,34 @@ test "a finger's first tap on a marker only shows the undo" {
   tap_at(tab, -2.0, 1.0)
   wait(1200ms)
   expect ink_at(tab, -0.5, 1.0) == :bare
+}
+
+test "the rosters say how far each animal is from home" {
+  tab = open_game()
+  expect tab.texts(css(".roster.russet small"))
+    == ["4 to go", "3 to go", "3 to go", "caught", "caught"]
+  expect tab.texts(css(".roster.silver small"))
+    == ["4 to go", "2 to go", "caught", "caught", "4 to go"]
+  expect tab.texts(css(".ready b")) == ["Ember", "Conker", "Hazel"]
+}
+
+test "an undo does what its forecast said" {
+  tab = open_game()
+  tab.click("Hazel the hare")
+  expect tab.texts(css(".route"))
+    == ["Back north-west, north-east", "Back east, north-west", "Back east, north-east"]
+  expect tab.texts(css(".outlook")) == ["2 to go", "3 to go", "3 to go"]
+  expect tab.texts(css(".setback")) == ["Delays Rime by 1."]
+
+  tab.click(css(".route", text: "Back east, north-west"))
+  expect tab.texts(css("#standing-hazel, #standing-rime")) == ["3 to go", "3 to go"]
+}
+
+test "a rival or a caught hare can be looked at, but not moved" {
+  tab = open_game()
+  tab.click("Slate the fox")
+  expect tab.has_text(css(".offers"), "Can only undo the pounce") and tab.count(css(".route")) == 0
+  tab.click("Clove the hare")
+  expect tab.is_visible("Comes back if Silver's fox or stoat undoes the pounce.")
+  expect tab.count(css(".route")) == 0
 }

@@ -96,7 +96,8 @@ fn Night.find_walk(self, side: Side, edit rng: Rng) -> Move? {
     }
   }
 
-  rated.max_by(pair => pair.0).map(pair => pair.1)
+  rated.sort_by(pair => -pair.0)
+  rated.first()?.1
 }
 
 fn random_walk(animal: Animal, from: Spot, edit rng: Rng) -> Move? {

@@ -9,13 +9,13 @@ import ../state/game
 import ../state/picking
 import ../state/timing
 
+// The panel has a button for everything that can be clicked here.
 pub view Field() {
-  <div class="field">
+  <div class="field" role="img" aria-label="The snowfield">
     <canvas aria-hidden="true" on.mount={await keep_scenery_painted(element)}></canvas>
     <canvas
       id="board"
-      role="img"
-      aria-label="The snowfield"
+      role="presentation"
       class.pointing={picking.pointed is not none}
       on.mount={await keep_board_drawn(element)}
       on.pointermove={if not event.touch { picking.point_to(target_of(event)) }}

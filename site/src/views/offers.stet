@@ -1,0 +1,49 @@
+// The animal that's been picked, with a button for each of its undos.
+import ../rules/animals { Animal }
+import ../rules/scene { Scene }
+import ../search/forecast { Forecast }
+import ../state/game
+import ../state/picking
+import ./words
+import ../rules/readings
+
+pub view Offers(animal: Animal, scene: Scene) {
+  <section class="offers {animal.side.name}">
+    <h2>{words.full_name(animal)}</h2>
+    <p>{situation(animal, scene)}</p>
+    <ol>
+      for i, offer in picking.offers key i { <li><Offer offer={offer} number={i + 1}/></li> }
+    </ol>
+  </section>
+}
+
+fn situation(animal: Animal, scene: Scene) -> Text {
+  if scene.is_home(animal) { return "Safe in the den." }
+  if scene.place(animal).is_caught {
+    return "Comes back if {animal.side.rival().title}'s fox or stoat undoes the pounce."
+  }
+
+  move = readings.undos_of(scene, animal).first()
+    else return "{words.gait(animal.species)} No such way leads here now."
+  victim = move.victim else return words.gait(animal.species)
+  "Can only undo the pounce, by leaping two spots. That brings back {victim.title}."
+}
+
+view Offer(offer: Forecast, number: Int) {
+  <button
+    class="plain"
+    class.dead-end={offer.way is none}
+    class.previewed={picking.preview == offer}
+    on.click={game.undo(offer.move)}
+    on.pointerenter={picking.point_to(:undo(offer.move))}
+    on.focus={picking.point_to(:undo(offer.move))}
+    on.pointerleave={picking.point_to(none)}
+  >
+    <span class="marker">"{number}"</span>
+    <span class="route">{words.route(offer.move)}</span>
+    <span class="outlook">{words.outlook(offer)}</span>
+    for hindered in offer.setbacks key hindered.animal {
+      <small class="setback {hindered.animal.side.name}">{words.setback(hindered)}</small>
+    }
+  </button>
+}
