@@ -57,6 +57,21 @@ aside {
   outline: none;
 }
 
+.headline {
+  color: var(--side, #f2c684);
+  font-weight: 600;
+}
+
+h2 {
+  font-family: var(--font-heading);
+  font-size: 1.2rem;
+}
+
+.details p {
+  margin: 0.15rem 0 0.5rem;
+  color: var(--quiet);
+}
+
 .details {
   flex: 1;
   min-height: 0;

@@ -4,7 +4,10 @@ import ./state/game
 import ./state/picking
 import ./views/field { Field }
 import ./views/offers { Offers }
+import ./views/primer { Primer }
 import ./views/roster { Roster }
+import ./views/status { Status }
+import ./views/story_lines { StoryLines }
 
 view Page() {
   <main class="dark">
@@ -17,8 +20,15 @@ view Page() {
 }
 
 view Match(duel: Duel) {
+  <Status duel={duel}/>
   for side in Side.all { <Roster side={side} scene={duel.scene}/> }
   <div class="details">
-    if picking.picked is some(animal) { <Offers animal={animal} scene={duel.scene}/> }
+    if picking.picked is some(animal) {
+      <Offers animal={animal} scene={duel.scene}/>
+    } else if duel.undone.is_empty() {
+      <Primer/>
+    } else {
+      <StoryLines moves={duel.undone}/>
+    }
   </div>
 }

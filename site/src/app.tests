@@ -1,6 +1,6 @@
 // On the first field, Ember stands at (0, 1), at the end of a straight trail from the west.
 import test_tabs { css, wait }
-import ./visitor { click_at, hover_at, ink_at, open_game, settle, tap_at }
+import ./visitor { click_at, hover_at, ink_at, open_game, settle, status, tap_at, undo }
 
 with test_tabs
 
@@ -72,4 +72,18 @@ test "a rival or a caught hare can be looked at, but not moved" {
   tab.click("Clove the hare")
   expect tab.is_visible("Comes back if Silver's fox or stoat undoes the pounce.")
   expect tab.count(css(".route")) == 0
+}
+
+test "the computer answers, and nobody can move for it meanwhile" {
+  tab = open_game()
+  expect status(tab) == "Your turn. Pick a ringed animal."
+  undo(tab, "Ember the fox", "Back west, 3 strides")
+  expect status(tab) == "Silver is reading the tracks…"
+  tab.click("Rime the stoat")
+  expect tab.count(css(".route")) == 0
+
+  wait(3s)
+  expect status(tab) == "Your turn. Pick a ringed animal."
+  expect tab.texts(css(".story li"))[1..] == ["Ember trotted 3 strides.", "And then it was dawn."]
+  expect tab.count(css(".story .silver")) == 1
 }

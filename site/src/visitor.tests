@@ -53,3 +53,12 @@ pub fn ink_at(tab: BrowserTab, column: F64, row: F64) -> Ink {
 fn is_near(color: TestColor, red: Int, green: Int, blue: Int) -> Bool {
   (color.r - red).abs() + (color.g - green).abs() + (color.b - blue).abs() < 75
 }
+
+pub fn status(tab: BrowserTab) -> Text { tab.texts(css(".headline")).join("") }
+
+// Makes an undo from the panel, and waits until it has been shown.
+pub fn undo(tab: BrowserTab, animal: Str, route: Str) {
+  tab.click(animal)
+  tab.click(css(".route", text: route))
+  wait(1400ms)
+}

@@ -2,9 +2,13 @@
 import worker
 import ../night/snowfield
 import ../picture/poses { Motion }
-import ../rules/duel { Duel }
+import ../rules/duel { Duel, Outcome }
 import ../rules/scene { Move }
+import ../search/opponent { Skill }
 import ./timing
+
+// The computer plays Silver.
+pub var rival = Skill.tracker
 
 // This is none while a field is being made.
 pub var duel: Duel? = none
@@ -12,8 +16,14 @@ pub var duel: Duel? = none
 // An undo takes effect at once, and the match then waits while it's shown.
 pub var rewinding: Motion? = none
 
+// This is the match, except while an undo is being shown.
+live at_rest: Duel? = if @rewinding is none { @duel } else { none }
+
+pub live outcome: Outcome? = @at_rest?.outcome()
+pub live is_computers_turn = @at_rest?.turn == :silver and @outcome is none
+
 // The undos that a person may make now.
-pub live choices: List<Move> = if @duel is some(duel) and @rewinding is none {
+pub live choices: List<Move> = if @at_rest is some(duel) and not @is_computers_turn {
   duel.choices()
 } else {
   []
@@ -38,4 +48,18 @@ task show_undo {
   move = @rewinding?.move else return
   await timing.animate(move, share => @rewinding = Motion { move, progress: 1.0 - share })
   @rewinding = none
+}
+
+task play_for_the_computer {
+  run while @is_computers_turn
+
+  // A pause lets the last undo sink in.
+  await sleep(500ms)
+
+  // The worker is sent the scene and how far to look. It isn't even told the field's number.
+  scene = @duel?.scene else return
+  turns_ahead = @rival.turns_ahead
+  choice = await worker.run(() => opponent.choose(scene, :silver, turns_ahead))
+    else opponent.choose(scene, :silver, turns_ahead)
+  apply(choice else panic("the side whose turn it is has an undo"))
 }

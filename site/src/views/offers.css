@@ -1,11 +1,5 @@
 h2 {
   color: var(--side);
-  font-size: 1.15rem;
-}
-
-p {
-  margin: 0.15rem 0 0.5rem;
-  color: var(--quiet);
 }
 
 ol {

@@ -7,7 +7,6 @@ header {
 
 h2 {
   color: var(--side);
-  font-size: 1.15rem;
 }
 
 header p {

@@ -11,6 +11,9 @@ pub view Roster(side: Side, scene: Scene) {
   <section class="roster {side.name}" aria-label={side.title}>
     <header>
       <h2>{side.title}</h2>
+      <p>
+        {if side == :russet { "You" } else { game.rival.title }}
+      </p>
       <p class="score">"{scene.home_count(side)} of {homes_to_win} home"</p>
     </header>
     <div class="animals">

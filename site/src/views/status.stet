@@ -1,0 +1,36 @@
+// One line that says whose turn it is, or how the match ended.
+import ../rules/duel { Duel, Outcome }
+import ../state/game
+import ../state/picking
+
+pub view Status(duel: Duel) {
+  <p class="headline" role="status">{headline(duel)}</p>
+}
+
+fn headline(duel: Duel) -> Text {
+  if game.rewinding?.move is some(move) {
+    victim = move.victim else return "{move.animal.title} walks back…"
+    return "{move.animal.title} undoes a pounce. {victim.title} is back!"
+  }
+
+  if game.outcome is some(outcome) { return verdict(outcome) }
+  player = if game.is_computers_turn { "Silver is reading the tracks…" } else { "Your turn." }
+  if duel.undone.first()?.animal.side == duel.turn {
+    return "{duel.turn.rival().title} has no undo. {player}"
+  }
+
+  if game.is_computers_turn { player } else { "{player} {next_step()}" }
+}
+
+fn next_step() -> Str {
+  if picking.preview is not none { return "Press it to go that way." }
+  if picking.offers.is_empty() { "Pick a ringed animal." } else { "Choose where it came from." }
+}
+
+fn verdict(outcome: Outcome) -> Text {
+  match outcome {
+    :won(side) => "{side.title} wins, with three animals home."
+    :ahead(side) => "The trails ran out. {side.title} wins, with more home."
+    :drawn => "The trails ran out, and it's a draw."
+  }
+}
