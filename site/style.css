@@ -82,6 +82,20 @@ h2 {
   font-size: 0.88rem;
 }
 
+aside > footer {
+  --gap: 0.1rem;
+}
+
+.field-number {
+  margin-right: auto;
+  color: var(--quiet);
+  font-size: 0.85rem;
+}
+
+dialog {
+  background: #1b2646;
+}
+
 .portrait {
   width: 3.1rem;
   height: 2.2rem;

@@ -62,3 +62,14 @@ pub fn undo(tab: BrowserTab, animal: Str, route: Str) {
   tab.click(css(".route", text: route))
   wait(1400ms)
 }
+
+pub fn story(tab: BrowserTab) -> List<Text> { tab.texts(css(".story li:not(.dawn)")) }
+
+// The rival is "cub", "tracker", "elder" or "friend".
+pub fn begin_match(tab: BrowserTab, rival: Str, field: Int) {
+  tab.click("New match")
+  tab.click(css("#{rival}"))
+  tab.type(css("#field"), "{field}")
+  tab.click("Begin")
+  settle()
+}

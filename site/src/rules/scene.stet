@@ -1,5 +1,6 @@
 // A scene is all that can be seen on the snowfield at one moment. It's the same however it came
 // about, since it keeps neither the order of its prints nor who made them.
+import json { Json }
 import ./animals { Animal, Side, animal_count, den_owner, is_den }
 import ./grid { Print, Spot, print_count }
 
@@ -16,6 +17,8 @@ pub data Move {
   prints: List<Print> = [],
   victim: Animal? = none,
 }
+
+Move is Json
 
 pub const pounce_length = 2
 

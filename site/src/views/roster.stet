@@ -11,15 +11,18 @@ pub view Roster(side: Side, scene: Scene) {
   <section class="roster {side.name}" aria-label={side.title}>
     <header>
       <h2>{side.title}</h2>
-      <p>
-        {if side == :russet { "You" } else { game.rival.title }}
-      </p>
+      <p>{player_of(side)}</p>
       <p class="score">"{scene.home_count(side)} of {homes_to_win} home"</p>
     </header>
     <div class="animals">
       for animal in side.animals() { <AnimalButton animal={animal} scene={scene}/> }
     </div>
   </section>
+}
+
+fn player_of(side: Side) -> Text {
+  rival = game.setup.rival else return ""
+  if side == :russet { "You" } else { "The {rival.title}" }
 }
 
 view AnimalButton(animal: Animal, scene: Scene) {

@@ -14,12 +14,16 @@ fn headline(duel: Duel) -> Text {
   }
 
   if game.outcome is some(outcome) { return verdict(outcome) }
-  player = if game.is_computers_turn { "Silver is reading the tracks…" } else { "Your turn." }
   if duel.undone.first()?.animal.side == duel.turn {
-    return "{duel.turn.rival().title} has no undo. {player}"
+    return "{duel.turn.rival().title} has no undo. {whose_turn(duel)}"
   }
 
-  if game.is_computers_turn { player } else { "{player} {next_step()}" }
+  if game.is_computers_turn { whose_turn(duel) } else { "{whose_turn(duel)} {next_step()}" }
+}
+
+fn whose_turn(duel: Duel) -> Text {
+  if game.is_computers_turn { return "Silver is reading the tracks…" }
+  if game.setup.rival is none { "{duel.turn.title}'s turn." } else { "Your turn." }
 }
 
 fn next_step() -> Str {

@@ -1,0 +1,67 @@
+// Starting, interrupting and resuming a match.
+import test_tabs { css, wait }
+import ./visitor { begin_match, open_game, settle, status, story, undo }
+
+with test_tabs
+
+test "two people take turns, and undoing a pounce brings its victim back" {
+  tab = open_game()
+  begin_match(tab, "friend", 1)
+  undo(tab, "Ember the fox", "Back west, 3 strides")
+  wait(1s)
+  expect status(tab) == "Silver's turn. Pick a ringed animal."
+  expect tab.texts(css(".roster.russet .caught b")) == ["Bracken", "Clove"]
+
+  undo(tab, "Slate the fox", "Leap south-east")
+  expect story(tab) == ["Slate pounced on Bracken.", "Ember trotted 3 strides."]
+  expect tab.texts(css(".ready b")) == ["Ember", "Conker", "Hazel", "Bracken"]
+}
+
+test "a new match drops an undo that's being shown, or the computer's reply" {
+  tab = open_game()
+  tab.click("Ember the fox")
+  tab.click(css(".route", text: "Back west, 3 strides"))
+  wait(each(300ms, 1400ms))
+  begin_match(tab, "cub", 1)
+  wait(2s)
+  expect story(tab).is_empty() and status(tab) == "Your turn. Pick a ringed animal."
+  expect tab.is_visible("The Cub")
+}
+
+test "a field has to have a number in range, and canceling changes nothing" {
+  tab = open_game()
+  tab.click("New match")
+  tab.click(css("#elder"))
+  for mistake in ["", "0", "10000", "snow"] {
+    tab.type(css("#field"), "7")
+    tab.type(css("#field"), mistake)
+    tab.press("enter")
+    expect tab.is_visible("A new match")
+  }
+
+  tab.click("Cancel")
+  expect tab.is_visible("Snowfield 1") and tab.is_visible("The Tracker")
+}
+
+test "a reload keeps the match, and the computer still takes its turn" {
+  tab = open_game()
+  begin_match(tab, "cub", 2)
+  tab.click("Ember the fox")
+  tab.double_click(css("li:first-child .route"))
+  first_undo = story(tab)
+  expect first_undo.size == 1
+
+  tab.reload()
+  wait(2500ms)
+  expect tab.is_visible("Snowfield 2") and tab.is_visible("The Cub")
+  expect story(tab)[1..] == first_undo
+}
+
+test "a saved undo that breaks the rules is dropped" {
+  tab = open_game()
+  cheat = `{"setup":{"field":1,"rival":null},"undone":[{"animal":"ember","from":34,"to":39}]}`
+  tab.store(:local, "match", cheat)
+  tab.reload()
+  settle()
+  expect story(tab).is_empty() and status(tab) == "Russet's turn. Pick a ringed animal."
+}
