@@ -39,6 +39,12 @@ main {
   grid-area: masthead;
 }
 
+h1,
+h2,
+p {
+  margin: 0;
+}
+
 h1 {
   font-size: 1.8rem;
   font-style: italic;
@@ -46,7 +52,9 @@ h1 {
 }
 
 .stage {
+  position: relative;
   grid-area: stage;
+  align-self: start;
 }
 
 aside {
@@ -111,7 +119,6 @@ dialog {
   .stage {
     position: sticky;
     top: 1rem;
-    align-self: start;
   }
 }
 
@@ -124,7 +131,8 @@ dialog {
   }
 
   .stage {
-    position: static;
+    position: relative;
+    top: 0;
     margin-inline: -0.5rem;
   }
 }

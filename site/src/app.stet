@@ -1,24 +1,24 @@
-import ./rules/animals { Side }
-import ./rules/duel { Duel }
 import ./state/game
-import ./state/picking
+import ./state/replaying
+import ./views/ending { Ending }
 import ./views/field { Field }
 import ./views/new_match { NewMatch }
-import ./views/offers { Offers }
-import ./views/primer { Primer }
-import ./views/roster { Roster }
-import ./views/status { Status }
-import ./views/story_lines { StoryLines }
+import ./views/panel { Panel }
 
 view Page() {
   var is_setting_up = false
 
   <main class="dark">
     <header class="masthead"><h1>"Back Along the Footprints"</h1></header>
-    <div class="stage"><Field/></div>
+    <div class="stage">
+      <Field/>
+      if game.duel is some(duel) and game.outcome is some(outcome) and replaying.showing is none {
+        <Ending duel={duel} outcome={outcome}/>
+      }
+    </div>
     <aside tabindex="-1">
       if game.duel is some(duel) {
-        <Match duel={duel}/>
+        <Panel duel={duel}/>
       } else {
         <p class="details">"The snow is settling…"</p>
       }
@@ -29,18 +29,4 @@ view Page() {
     </aside>
     if @is_setting_up { <NewMatch on.close={@is_setting_up = false}/> }
   </main>
-}
-
-view Match(duel: Duel) {
-  <Status duel={duel}/>
-  for side in Side.all { <Roster side={side} scene={duel.scene}/> }
-  <div class="details">
-    if picking.picked is some(animal) {
-      <Offers animal={animal} scene={duel.scene}/>
-    } else if duel.undone.is_empty() {
-      <Primer/>
-    } else {
-      <StoryLines moves={duel.undone}/>
-    }
-  </div>
 }

@@ -33,13 +33,14 @@ fn find_shown_way() -> List<Move> {
 }
 
 pub fn pick(animal: Animal?) {
-  @picked = animal
+  @picked = if game.outcome is none { animal } else { none }
   @pointed = none
 }
 
 pub fn point_to(target: Target?) { @pointed = target }
 
 pub fn target_at(at: Point) -> Target? {
+  if game.outcome is not none { return none }
   duel = try game.duel
   targets.target_at(at, duel.scene, @offers.map(offer => offer.move))
 }

@@ -7,6 +7,7 @@ import ../picture/scenery
 import ../picture/targets { Target }
 import ../state/game
 import ../state/picking
+import ../state/replaying
 import ../state/timing
 
 // The panel has a button for everything that can be clicked here.
@@ -30,6 +31,7 @@ fn target_of(event: PointerEvent) -> Target? {
 }
 
 fn tableau() -> Tableau? {
+  if replaying.scene is some(scene) { return Tableau { scene, motion: replaying.motion } }
   duel = try game.duel
   Tableau {
     scene: duel.scene,

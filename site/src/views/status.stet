@@ -2,12 +2,18 @@
 import ../rules/duel { Duel, Outcome }
 import ../state/game
 import ../state/picking
+import ../state/replaying
 
 pub view Status(duel: Duel) {
   <p class="headline" role="status">{headline(duel)}</p>
 }
 
 fn headline(duel: Duel) -> Text {
+  if replaying.showing is some(showing) {
+    if replaying.scene == duel.opening { return "Dawn: the opening scene, print for print." }
+    return "{showing.played} of {showing.story.moves.size} moves played."
+  }
+
   if game.rewinding?.move is some(move) {
     victim = move.victim else return "{move.animal.title} walks back…"
     return "{move.animal.title} undoes a pounce. {victim.title} is back!"

@@ -16,3 +16,7 @@ li {
   color: var(--quiet);
   font-style: italic;
 }
+
+.untold {
+  opacity: 0.45;
+}

@@ -1,0 +1,177 @@
+// Whole matches, and the replays that follow them.
+import json
+import random
+import test_tabs { BrowserTab, css, wait }
+import ./night/snowfield
+import ./rules/duel { Duel }
+import ./views/words
+import ./visitor { Ink, begin_match, ink_at, open_game, settle, status, story }
+
+with test_tabs
+
+// A match on the first field, which Russet wins with a hare that Silver brought back.
+const script = [
+  ("Hazel the hare", "Back north-west, north-east"),
+  ("Rime the stoat", "Back north-west, north-east, north-west"),
+  ("Hazel the hare", "Back west, north-east"),
+  ("Rime the stoat", "Back north-east, south-east, north-east"),
+  ("Hazel the hare", "Back north-west, west"),
+  ("Slate the fox", "Leap north-west"),
+  ("Bracken the hare", "Back south-west, south-east"),
+  ("Slate the fox", "Back north-east, 2 strides"),
+  ("Bracken the hare", "Back north-east, south-east"),
+  ("Slate the fox", "Back west"),
+  ("Bracken the hare", "Back west, 2 strides"),
+  ("Slate the fox", "Back north-east, 2 strides"),
+  ("Conker the stoat", "Back east, north-east, south-east"),
+  ("Slate the fox", "Back east"),
+  ("Conker the stoat", "Leap north-east"),
+  ("Birch the hare", "Back east, south-west"),
+  ("Conker the stoat", "Back east"),
+]
+
+fn scripted_match() -> Duel {
+  var played = Duel(snowfield.opening(1))
+  for (name, route) in script {
+    move = played.choices()
+      .first_where(it => words.full_name(it.animal) == name and words.route(it) == route)
+    expect played.undo(move else panic("the script has an undo that isn't offered"))
+  }
+
+  played
+}
+
+// Plays the first field at random, again and again, until a match reaches what's wanted.
+fn random_match(is_wanted: fn(Duel) -> Bool) -> Duel {
+  opening = snowfield.opening(1)
+  var rng = random.new(1), played = Duel(opening)
+  while not is_wanted(played) {
+    if rng.choice(played.choices()) is some(move) {
+      expect played.undo(move)
+    } else {
+      played = Duel(opening)
+    }
+  }
+
+  played
+}
+
+fn resume(played: Duel) -> BrowserTab {
+  tab = open_game()
+  tab.store(
+    :local,
+    "match",
+    `{"setup":{"field":1,"rival":null},"undone":` + json.encode(played.undone) + "}",
+  )
+  tab.reload()
+  settle()
+  tab
+}
+
+test "a match is played to a win, and only then can its history be seen" {
+  set_time_limit(120s)
+  tab = open_game()
+  tab.set_reduced_motion(true)
+  tab.set_frame_rate(1)
+  begin_match(tab, "friend", 1)
+  for (name, route) in script {
+    expect not tab.is_visible("See what really happened")
+    tab.click(name)
+    tab.click(css(".route", text: route))
+    wait(450ms)
+  }
+
+  expect status(tab) == "Russet wins, with three animals home."
+  expect tab.texts(css(".score")) == ["3 of 3 home", "1 of 3 home"]
+  expect tab.texts(css(".home b")) == ["Conker", "Hazel", "Bracken", "Rime"]
+  expect tab.is_visible("Russet wins") and tab.has_text(css(".ending"), "a night of 17 moves")
+  expect tab.is_visible("See what really happened") and tab.count(css(".ready")) == 0
+
+  tab.click("Rematch")
+  settle()
+  expect tab.texts(css(".score")) == ["0 of 3 home", "0 of 3 home"]
+  expect tab.is_visible("Snowfield 1")
+}
+
+// The middles of three prints that the script erases.
+fn erased_prints(tab: BrowserTab) -> List<Ink> {
+  [ink_at(tab, 0.5, -2.0), ink_at(tab, -2.5, 4.0), ink_at(tab, 0.5, -4.0)]
+}
+
+test "the players' story replays to the opening scene" {
+  set_time_limit(120s)
+  tab = resume(scripted_match())
+  expect erased_prints(tab) == [:bare, :bare, :bare]
+  tab.set_frame_rate(1)
+  tab.set_reduced_motion(true)
+  tab.click("Play it forward")
+  expect status(tab) == "0 of 17 moves played."
+  expect story(tab)[0] == "Conker left the den and wove 1 stride."
+  wait(8s)
+  expect status(tab) == "Dawn: the opening scene, print for print."
+  expect erased_prints(tab) == [:print, :print, :print]
+  expect tab.texts(css(".caught b")) == ["Bracken", "Clove", "Mist", "Birch"]
+}
+
+test "a replay can be scrubbed, paused and left" {
+  set_time_limit(120s)
+  tab = resume(scripted_match())
+  tab.click("Play it forward")
+  tab.type("Moves played", "3")
+  wait(1s)
+  expect status(tab) == "3 of 17 moves played." and tab.count(css(".untold")) == 14
+  expect tab.texts(css(".caught b")) == ["Clove", "Mist", "Birch"]
+
+  tab.click("Play")
+  wait(1s)
+  tab.click("Pause")
+  wait(1500ms)
+  expect status(tab) == "4 of 17 moves played."
+  tab.click("Done")
+  expect tab.is_visible("Russet wins")
+
+  tab.click("Fresh snow")
+  settle()
+  expect story(tab).is_empty() and not tab.is_visible("Snowfield 1")
+}
+
+test "the true story runs from the dens to the same scene, and a new match ends it" {
+  set_time_limit(120s)
+  tab = resume(scripted_match())
+  tab.click("See what really happened")
+  wait(50ms)
+  expect tab.count(css(".home")) == 10
+  tab.type("Moves played", "{story(tab).size}")
+  expect status(tab) == "Dawn: the opening scene, print for print."
+
+  tab.click("Play")
+  begin_match(tab, "cub", 2)
+  wait(1s)
+  expect status(tab) == "Your turn. Pick a ringed animal." and not tab.is_visible("Done")
+}
+
+test "the page says when a side has to wait" {
+  set_time_limit(120s)
+  tab = resume(
+    random_match(
+      it => it.outcome() is none
+        and it.turn == :russet
+        and it.undone.first()?.animal.side == :russet
+    )
+  )
+  expect status(tab) == "Silver has no undo. Russet's turn."
+}
+
+test "the page says how a match ends when the trails run out" {
+  set_time_limit(120s)
+  (outcome, heading, verdict) = each(
+    (duel.Outcome.drawn, "A draw", "The trails ran out, and it's a draw."),
+    (
+      duel.Outcome.ahead(:silver),
+      "Silver wins",
+      "The trails ran out. Silver wins, with more home.",
+    ),
+  )
+  tab = resume(random_match(it => it.outcome() == outcome))
+  expect status(tab) == verdict and tab.is_visible(heading)
+}

@@ -1,0 +1,69 @@
+.ending {
+  position: absolute;
+  top: 50%;
+  left: 50%;
+  display: grid;
+  gap: 0.45rem;
+  width: min(22rem, 80%);
+  padding: 1.5rem;
+  border-radius: 18px;
+  background: #fffdfa;
+  box-shadow: 0 10px 40px #1b254266;
+  color: #1b2542;
+  text-align: center;
+  translate: -50% -50%;
+  animation: appear 0.7s ease-out;
+}
+
+@keyframes appear {
+  from {
+    opacity: 0;
+  }
+}
+
+.winners {
+  display: flex;
+  justify-content: center;
+}
+
+.winners :global(svg) {
+  width: 5.6rem;
+  height: 4rem;
+}
+
+.ending h2 {
+  color: var(--side-deep, inherit);
+  font-size: 2.1rem;
+}
+
+.ending p {
+  margin-bottom: 0.4rem;
+}
+
+.again {
+  display: grid;
+  grid-template-columns: 1fr 1fr;
+  gap: inherit;
+}
+
+.controls {
+  display: flex;
+  align-items: center;
+  gap: 0.7rem;
+}
+
+input {
+  flex: 1;
+  min-width: 0;
+}
+
+@media (max-width: 700px), (max-height: 500px) {
+  .ending {
+    gap: 0.3rem;
+    padding: 0.8rem;
+  }
+
+  .winners {
+    display: none;
+  }
+}

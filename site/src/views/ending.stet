@@ -1,0 +1,67 @@
+// The end of a match, and the replays that follow it.
+import icons { Icon }
+import ../rules/duel { Duel, Outcome }
+import ../state/game { Setup }
+import ../state/replaying { Showing }
+import ./portrait { Portrait }
+import ./story_lines { StoryLines }
+
+pub view Ending(duel: Duel, outcome: Outcome) {
+  <section class="ending light">
+    if outcome is :won(side) | :ahead(side) {
+      <div class="winners">
+        for animal in side.animals() {
+          if duel.scene.is_home(animal) { <Portrait animal={animal}/> }
+        }
+      </div>
+      <h2 class={side.name}>"{side.title} wins"</h2>
+    } else {
+      <h2>"A draw"</h2>
+    }
+    <p>"Between you, you've told a night of {duel.undone.size.with_noun("move", "moves")}."</p>
+    <button class="primary" autofocus on.click={replaying.show(:ours)}>"Play it forward"</button>
+    <button on.click={replaying.show(:truth)}>"See what really happened"</button>
+    <div class="again">
+      <button on.click={game.start(game.setup)}>"Rematch"</button>
+      <button on.click={game.start(Setup { ..game.setup, field: game.random_field() })}>"Fresh snow"</button>
+    </div>
+  </section>
+}
+
+pub view ReplayControls(showing: Showing) {
+  <div class="controls">
+    <button
+      class="icon"
+      autofocus
+      aria-label={if replaying.play.running { "Pause" } else { "Play" }}
+      on.click={
+        if replaying.play.running { replaying.pause_at(showing.played) } else { replaying.play() }
+      }
+    >
+      <Icon name={if replaying.play.running { icons.pause } else { icons.play }}/>
+    </button>
+    <input
+      type="range"
+      aria-label="Moves played"
+      min="0"
+      max={showing.story.moves.size}
+      value={showing.played}
+      on.input={replaying.pause_at(value)}
+    />
+    <button on.click={replaying.close()}>"Done"</button>
+  </div>
+}
+
+// This is about how many pixels each line of a story takes.
+const line_height = 25
+
+pub view ReplayLines(showing: Showing) {
+  task follow_the_story {
+    restart on showing.played
+
+    Window.scroll("details", 0, max(0, showing.played - 3) * line_height)
+  }
+
+  <h2>{showing.telling.title}</h2>
+  <StoryLines moves={showing.story.moves} told={showing.played}/>
+}

@@ -1,0 +1,30 @@
+// What stands beside the field during a match.
+import ../rules/animals { Side }
+import ../rules/duel { Duel }
+import ../state/picking
+import ../state/replaying
+import ./ending { ReplayControls, ReplayLines }
+import ./offers { Offers }
+import ./primer { Primer }
+import ./roster { Roster }
+import ./status { Status }
+import ./story_lines { StorySoFar }
+
+pub view Panel(duel: Duel) {
+  <Status duel={duel}/>
+  if replaying.showing is some(showing) { <ReplayControls showing={showing}/> }
+  for side in Side.all {
+    <Roster side={side} scene={replaying.scene else duel.scene}/>
+  }
+  <div id="details" class="details">
+    if replaying.showing is some(showing) {
+      <ReplayLines showing={showing}/>
+    } else if picking.picked is some(animal) {
+      <Offers animal={animal} scene={duel.scene}/>
+    } else if duel.undone.is_empty() {
+      <Primer/>
+    } else {
+      <StorySoFar moves={duel.undone}/>
+    }
+  </div>
+}
