@@ -22,3 +22,22 @@ canvas {
 .pointing {
   cursor: pointer;
 }
+
+/* This dims the scenery, and leaves the tracks and the animals above it as clear as ever. */
+.night {
+  position: absolute;
+  inset: 0;
+  background: radial-gradient(closest-corner, #d6e3fb 25%, #b4c6ef 62%, #5d71b4);
+  mix-blend-mode: multiply;
+  transition: opacity 1s;
+}
+
+.snowfall {
+  pointer-events: none;
+}
+
+@media (prefers-reduced-motion: reduce) {
+  .snowfall {
+    display: none;
+  }
+}

@@ -5,15 +5,19 @@ import ../picture/brush
 import ../picture/layout { Point }
 import ../picture/scenery
 import ../picture/targets { Target }
+import ../picture/weather
 import ../state/game
 import ../state/picking
 import ../state/replaying
 import ../state/timing
 
+live darkness = if game.duel is some(duel) { weather.darkness(replaying.scene else duel.scene, duel.opening) } else { 0.0 }
+
 // The panel has a button for everything that can be clicked here.
 pub view Field() {
   <div class="field" role="img" aria-label="The snowfield">
     <canvas aria-hidden="true" on.mount={await keep_scenery_painted(element)}></canvas>
+    <div class="night" style.opacity="{@darkness}"></div>
     <canvas
       id="board"
       role="presentation"
@@ -23,6 +27,7 @@ pub view Field() {
       on.pointerleave={if not event.touch { picking.point_to(none) }}
       on.click={picking.press(target_of(event))}
     ></canvas>
+    <canvas class="snowfall" aria-hidden="true" on.mount={await keep_snowing(element)}></canvas>
   </div>
 }
 
@@ -61,4 +66,23 @@ fn keep_board_drawn(canvas: HTMLCanvasElement) {
     seconds = if timing.prefers_stillness() { 0.0 } else { now / 1000.0 }
     if tableau() is some(shown) { board.draw(pen, shown, seconds) }
   }
+}
+
+fn keep_snowing(canvas: HTMLCanvasElement) {
+  pen = canvas.get_context("2d") else return
+  var seconds = 0.0, last_frame = await Window.next_frame()
+  loop {
+    now = await Window.next_frame()
+    seconds += pace_of_time() * min(now - last_frame, 50.0) / 1000.0
+    last_frame = now
+    _ = brush.fit(canvas, pen)
+    brush.wipe(pen)
+    weather.draw_snow(pen, seconds)
+  }
+}
+
+// Time drifts backward during a match, rushes back during an undo, and runs forward in a replay.
+fn pace_of_time() -> F64 {
+  if replaying.showing is not none { return 2.0 }
+  if game.rewinding is none { -0.5 } else { -6.0 }
 }
