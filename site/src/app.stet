@@ -1,14 +1,17 @@
 import ./state/game
+import ./state/keys
 import ./state/replaying
 import ./views/ending { Ending }
 import ./views/field { Field }
+import ./views/help { Help }
 import ./views/new_match { NewMatch }
 import ./views/panel { Panel }
 
 view Page() {
   var is_setting_up = false
+  var is_helping = false
 
-  <main class="dark">
+  <main class="dark" on.keydown={keys.hear(event)}>
     <header class="masthead"><h1>"Back Along the Footprints"</h1></header>
     <div class="stage">
       <Field/>
@@ -24,9 +27,11 @@ view Page() {
       }
       <footer class="row">
         <span class="field-number">"Snowfield {game.setup.field}"</span>
+        <button class="ghost" on.click={@is_helping = true}>"How to play"</button>
         <button class="ghost" on.click={@is_setting_up = true}>"New match"</button>
       </footer>
     </aside>
+    if @is_helping { <Help on.close={@is_helping = false}/> }
     if @is_setting_up { <NewMatch on.close={@is_setting_up = false}/> }
   </main>
 }

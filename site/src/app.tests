@@ -1,6 +1,6 @@
 // On the first field, Ember stands at (0, 1), at the end of a straight trail from the west.
 import test_tabs { css, wait }
-import ./visitor { click_at, hover_at, ink_at, open_game, settle, status, tap_at, undo }
+import ./visitor { click_at, hover_at, ink_at, open_game, settle, status, story, tap_at, undo }
 
 with test_tabs
 
@@ -86,4 +86,36 @@ test "the computer answers, and nobody can move for it meanwhile" {
   expect status(tab) == "Your turn. Pick a ringed animal."
   expect tab.texts(css(".story li"))[1..] == ["Ember trotted 3 strides.", "And then it was dawn."]
   expect tab.count(css(".story .silver")) == 1
+}
+
+test "an undo can be made from the keyboard" {
+  tab = open_game()
+  tab.press("h")
+  expect tab.texts(css(".offers h2")) == ["Hazel the hare"]
+  tab.press("escape")
+  tab.press("1")
+  expect tab.count(css(".offers")) == 0
+
+  tab.press("f")
+  tab.key_down("2")
+  tab.key_repeat("2")
+  tab.key_up("2")
+  expect tab.texts(css(".previewed .route")) == ["Back west, 2 strides"]
+  tab.press("2")
+  expect story(tab) == ["Ember trotted 2 strides."]
+}
+
+test "the rules open over the match, and keep its keys from it" {
+  tab = open_game()
+  tab.click("How to play")
+  expect tab.is_visible("Reading the snow")
+  tab.press("f")
+  tab.click("Back to the snow")
+  expect not tab.is_visible("Reading the snow") and tab.count(css(".offers")) == 0
+}
+
+test "the page fits a phone" {
+  tab = open_game(is_phone: true)
+  tab.tap("Conker the stoat")
+  expect not tab.overflows_horizontally(css("html"))
 }

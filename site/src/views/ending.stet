@@ -23,7 +23,9 @@ pub view Ending(duel: Duel, outcome: Outcome) {
     <button on.click={replaying.show(:truth)}>"See what really happened"</button>
     <div class="again">
       <button on.click={game.start(game.setup)}>"Rematch"</button>
-      <button on.click={game.start(Setup { ..game.setup, field: game.random_field() })}>"Fresh snow"</button>
+      <button on.click={game.start(Setup { ..game.setup, field: game.random_field() })}>
+        "Fresh snow"
+      </button>
     </div>
   </section>
 }

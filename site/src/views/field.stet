@@ -11,7 +11,11 @@ import ../state/picking
 import ../state/replaying
 import ../state/timing
 
-live darkness = if game.duel is some(duel) { weather.darkness(replaying.scene else duel.scene, duel.opening) } else { 0.0 }
+live darkness = if game.duel is some(duel) {
+  weather.darkness(replaying.scene else duel.scene, duel.opening)
+} else {
+  0.0
+}
 
 // The panel has a button for everything that can be clicked here.
 pub view Field() {

@@ -1,0 +1,36 @@
+// The keyboard's shortcuts.
+import widgets/shortcuts { Command }
+import ../rules/animals { Species }
+import ./game
+import ./picking
+
+pub type Shortcut = pick(Species) | press(offer: Int) | let_go
+
+pub const standing_commands: List<Command<Shortcut>> = [
+  Command { id: Shortcut.pick(:fox), label: "Pick your fox", keys: "f" },
+  Command { id: Shortcut.pick(:stoat), label: "Pick your stoat", keys: "s" },
+  Command { id: Shortcut.pick(:hare), label: "Pick your next hare", keys: "h" },
+  Command { id: Shortcut.let_go, label: "Let go", keys: "escape" },
+]
+
+live commands = standing_commands + List.filled_by(min(picking.offers.size, 9), i => {
+  Command { id: Shortcut.press(i), label: "Marker {i + 1}", keys: "{i + 1}" }
+})
+
+var listener = shortcuts.Listener()
+
+pub fn hear(event: KeyEvent) {
+  // A digit that's held down mustn't count as its second press.
+  if event.repeat { return }
+  match @listener.press(event, @commands) else return {
+    :pick(species) => pick_next(species)
+    :press(offer) => picking.press(:undo(picking.offers[offer].move))
+    :let_go => picking.pick(none)
+  }
+}
+
+fn pick_next(species: Species) {
+  ready = game.choices.map(move => move.animal).filter(animal => animal.species == species)
+  after_picked = if picking.picked is some(animal) { Int(animal) + 1 } else { 0 }
+  picking.pick(ready.first_where(animal => Int(animal) >= after_picked) else ready.first())
+}
