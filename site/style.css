@@ -6,6 +6,7 @@
   --font-heading: "Iowan Old Style", "Palatino Linotype", Palatino, Georgia, "Liberation Serif", serif;
   --radius: 10px;
   --quiet: #aab6d6;
+  background: #111a30;
   scrollbar-color: #46557f transparent;
 }
 
@@ -102,6 +103,18 @@ aside > footer {
 
 dialog {
   background: #1b2646;
+}
+
+dialog h2 {
+  margin-bottom: 0.6rem;
+  font-size: 1.6rem;
+}
+
+/* The look's gray controls would clash with the night sky. */
+dialog button:not(.primary),
+dialog input[inputmode],
+.controls button {
+  background: #2d3b66;
 }
 
 .portrait {

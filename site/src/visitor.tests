@@ -45,7 +45,7 @@ pub fn ink_at(tab: BrowserTab, column: F64, row: F64) -> Ink {
   (x, y) = pixel_of(tab, column, row)
   color = tab.color_at(board(), x, y)
   if color.a == 0 { return :bare }
-  if is_near(color, 127, 144, 189) { return :print }
+  if is_near(color, 104, 121, 171) { return :print }
   if is_near(color, 200, 72, 22) { return :russet }
   if is_near(color, 28, 104, 178) { :silver } else { :other }
 }

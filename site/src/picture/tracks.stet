@@ -24,7 +24,7 @@ pub fn draw_all(pen: Pen, scene: Scene, except: [Print]) {
       print = Print { from, heading }
       if scene.has(print) and not except.has(print) {
         draw_furrow(pen, print, "rgb(140 158 210 / 0.14)")
-        draw_paws(pen, print, blurred_paw, "#7f90bd", 1.0)
+        draw_paws(pen, print, blurred_paw, "#6879ab", 1.0)
       }
     }
   }

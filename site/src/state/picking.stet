@@ -15,13 +15,13 @@ pub live offers = list_offers()
 pub live preview: Forecast? = @offers.first_where(offer => @pointed == :undo(offer.move))
 pub live shown_way = find_shown_way()
 
-// Dead ends come last. The rest are in reading order, so that markers that share a spot are on the
-// same side as their prints.
+// Short undos come first, and dead ends last. Markers that share a spot are put on the same side as
+// their prints.
 fn list_offers() -> List<Forecast> {
   duel = game.duel else return []
   moves = game.choices.filter(move => move.animal == @picked)
   moves.map(move => Forecast(duel.scene, move)).sorted_by(offer => {
-    (offer.way is none, offer.move.from, layout.eastness(offer.move.prints))
+    (offer.way is none, offer.move.prints.size, offer.move.from, layout.eastness(offer.move.prints))
   })
 }
 

@@ -4,7 +4,6 @@
   overflow: hidden;
   border-radius: 18px;
   background: #e9eefa;
-  box-shadow: 0 12px 48px #0007;
 }
 
 canvas {

@@ -5,7 +5,6 @@
 
 h2 {
   outline: none;
-  font-size: 1.6rem;
 }
 
 h3 {

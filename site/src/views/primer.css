@@ -21,6 +21,5 @@ li {
 }
 
 b {
-  margin-right: 0.4em;
   text-transform: capitalize;
 }

@@ -16,7 +16,7 @@ pub view Gaits() {
     for animal in [Animal.ember, Animal.conker, Animal.hazel] {
       <li>
         <span class="tile"><Portrait animal={animal}/></span>
-        <span><b>{animal.species.name}</b>{words.gait(animal.species)}</span>
+        <span><b>"{animal.species.name}. "</b>{words.gait(animal.species)}</span>
       </li>
     }
   </ul>
