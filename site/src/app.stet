@@ -1,6 +1,8 @@
+import icons { Icon }
 import ./state/game
 import ./state/keys
 import ./state/replaying
+import ./state/sounds
 import ./views/ending { Ending }
 import ./views/field { Field }
 import ./views/help { Help }
@@ -27,6 +29,13 @@ view Page() {
       }
       <footer class="row">
         <span class="field-number">"Snowfield {game.setup.field}"</span>
+        <button
+          class="ghost icon"
+          aria-label={if sounds.is_on { "Mute" } else { "Unmute" }}
+          on.click={sounds.toggle()}
+        >
+          <Icon name={if sounds.is_on { icons.volume_2 } else { icons.volume_x }}/>
+        </button>
         <button class="ghost" on.click={@is_helping = true}>"How to play"</button>
         <button class="ghost" on.click={@is_setting_up = true}>"New match"</button>
       </footer>

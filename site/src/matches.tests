@@ -65,3 +65,10 @@ test "a saved undo that breaks the rules is dropped" {
   settle()
   expect story(tab).is_empty() and status(tab) == "Russet's turn. Pick a ringed animal."
 }
+
+test "the sound stays off after a reload" {
+  tab = open_game()
+  tab.click("Mute")
+  tab.reload()
+  expect tab.is_visible("Unmute")
+}

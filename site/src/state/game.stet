@@ -7,6 +7,7 @@ import ../picture/poses { Motion }
 import ../rules/duel { Duel, Outcome }
 import ../rules/scene { Move }
 import ../search/opponent { Skill }
+import ./sounds
 import ./timing
 
 // The rival plays Silver. With none, two people share the screen.
@@ -63,6 +64,7 @@ pub action start(chosen: Setup, undone: List<Move> = []) {
 }
 
 pub fn undo(move: Move) {
+  sounds.wake()
   if @choices.has(move) { apply(move) }
 }
 
@@ -77,6 +79,7 @@ task show_undo {
   run while @rewinding is not none
 
   move = @rewinding?.move else return
+  sounds.play_undo(move)
   await timing.animate(move, share => @rewinding = Motion { move, progress: 1.0 - share })
   @rewinding = none
 }
