@@ -47,6 +47,18 @@ pub proof fn an_undo_erases_just_its_prints(scene: Scene, move: Move, print: Pri
   prove uses_of_print <= 1
 }
 
+// An undo can't bring a rival home, so the two sides never get their third animal in together.
+pub proof fn only_the_mover_gets_home(scene: Scene, move: Move, other: Animal) {
+  require can_undo(scene, move) and other != move.animal
+  claim before(scene, move).is_home(other) == scene.is_home(other)
+}
+
+pub proof fn undoing_a_pounce_restores_its_victim(scene: Scene, move: Move, victim: Animal) {
+  require can_undo(scene, move) and move.victim == victim
+  claim before(scene, move).place(victim)
+    == Place { spot: scene.place(victim).spot, is_caught: false }
+}
+
 // No possible past is refused.
 pub proof fn a_legal_move_can_be_undone(scene: Scene, move: Move) {
   require is_legal(scene, move) and scene.has_room(move.animal, move.from)

@@ -55,6 +55,9 @@ fn next_to_move(scene: Scene, due: Side) -> Side {
 }
 
 pub fn Duel.outcome(self) -> Outcome? {
+  claim (result is some(:won(_))) == any side: Side { @scene.home_count(side) >= 3 }
+  claim if result is some(:won(side)) { @scene.home_count(side) >= 3 }
+
   for side in Side.all {
     if @scene.home_count(side) >= homes_to_win { return :won(side) }
   }
