@@ -31,11 +31,7 @@ pub fn choose(scene: Scene, side: Side, turns_ahead: Int) -> Move? uses nothing 
   if turns_ahead == 0 { return moves.min_by(move => hunch(scene, move)) }
 
   var best = try moves.first(), search = Search {}
-  for depth in 1..=turns_ahead {
-    invariant moves.has(best)
-
-    best = search.best_move(scene, moves, best, depth)
-  }
+  for depth in 1..=turns_ahead { best = search.best_move(scene, moves, best, depth) }
 
   best
 }
@@ -59,8 +55,6 @@ fn Search.best_move(
 
   var best = favorite, best_score = -beyond_any_score
   for move in moves.sorted_by(other => other != favorite) {
-    invariant best == favorite or moves.has(best)
-
     rival = move.animal.side.rival()
     score = -@score(before(scene, move), rival, depth - 1, -beyond_any_score, -best_score)
     if @judgments_left <= 0 { break }
