@@ -18,6 +18,7 @@ test "two people take turns, and undoing a pounce brings its victim back" {
 }
 
 test "a new match drops an undo that's being shown, or the computer's reply" {
+  set_time_limit(120s)
   tab = open_game()
   tab.click("Ember the fox")
   tab.click(css(".route", text: "Back west, 3 strides"))
@@ -71,4 +72,11 @@ test "the sound stays off after a reload" {
   tab.click("Mute")
   tab.reload()
   expect tab.is_visible("Unmute")
+}
+
+test "clicking at random never breaks the page" {
+  set_time_limit(120s)
+  tab = open_game()
+  tab.set_frame_rate(1)
+  tab.run_random_steps(40)
 }

@@ -1,0 +1,61 @@
+// Reads the picture back, and compares it with the scene.
+import test_tabs { css }
+import ./night/snowfield
+import ./rules/grid { Heading, Print }
+import ./visitor { begin_match, hover_at, ink_at, open_game, pixel_of, settle, undo }
+
+with test_tabs
+
+test "a stride is drawn just where the scene has a print" {
+  set_time_limit(120s)
+  tab = open_game()
+  scene = snowfield.opening(1)
+
+  // No animal hides any of the three northern rows.
+  for from in 0..18 {
+    for heading in [Heading.east, Heading.north_east, Heading.north_west] {
+      to = grid.neighbor(from, heading) else continue
+      is_trodden = scene.has(Print { from, heading })
+        or scene.has(Print { from: to, heading: heading.opposite() })
+      column = F64(grid.offsets[from].column) + F64(heading.columns) / 2.0
+      row = F64(grid.offsets[from].row) + F64(heading.rows) / 2.0
+      expect ink_at(tab, column, row) == if is_trodden { :print } else { :bare }
+    }
+  }
+}
+
+test "each den flies its own side's pennant" {
+  tab = open_game()
+  colors = [4.45, -4.45].map(column => {
+    (x, y) = pixel_of(tab, column + 0.265, -0.53)
+    color = tab.color_at(css("canvas:first-child"), x, y)
+    (color.r, color.b)
+  })
+
+  expect colors == [(200, 22), (28, 178)]
+}
+
+test "pointing at an undo tags the rival that it would delay" {
+  tab = open_game()
+  tab.click("Hazel the hare")
+  (x, y) = pixel_of(tab, 1.55, -0.77)
+  for (column, is_tagged) in [(2.0, false), (1.0, true)] {
+    hover_at(tab, column, -1.0)
+    settle()
+    color = tab.color_at(visitor.board(), x, y)
+    expect ((color.r, color.g, color.b) == (27, 37, 66)) == is_tagged
+  }
+}
+
+test "a pounce's mark is drawn until it's undone, and the night deepens as prints go" {
+  set_time_limit(120s)
+  tab = open_game()
+  begin_match(tab, "friend", 1)
+  at_dawn = tab.attribute(css(".night"), "style")
+  expect ink_at(tab, -2.0, 2.24) != :bare
+  undo(tab, "Ember the fox", "Back west")
+  undo(tab, "Slate the fox", "Leap north-west")
+  undo(tab, "Ember the fox", "Back west")
+  expect ink_at(tab, -2.0, 2.24) == :bare
+  expect tab.attribute(css(".night"), "style") != at_dawn
+}
