@@ -1,5 +1,5 @@
 // Reads the picture back, and compares it with the scene.
-import test_tabs { css }
+import test_tabs { css, wait }
 import ./night/snowfield
 import ./rules/grid { Heading, Print }
 import ./visitor { begin_match, hover_at, ink_at, open_game, pixel_of, settle, undo }
@@ -58,4 +58,23 @@ test "a pounce's mark is drawn until it's undone, and the night deepens as print
   undo(tab, "Ember the fox", "Back west")
   expect ink_at(tab, -2.0, 2.24) == :bare
   expect tab.attribute(css(".night"), "style") != at_dawn
+}
+
+test "a print's toes point the way that it was walked" {
+  tab = open_game()
+
+  // Ember's trail runs east. The first point is on a toe, and the second is where it would be if
+  // the paw were turned round.
+  expect ink_at(tab, -1.512, 1.092) == :print and ink_at(tab, -1.488, 0.908) != :print
+}
+
+test "an undo lifts its prints as the animal reaches them" {
+  tab = open_game()
+  tab.set_frame_rate(10)
+  tab.click("Ember the fox")
+  tab.click(css(".route", text: "Back west, 3 strides"))
+  wait(400ms)
+  expect ink_at(tab, -1.56, 1.03) == :russet
+  wait(500ms)
+  expect ink_at(tab, -1.56, 1.03) == :bare
 }

@@ -5,6 +5,7 @@ import ./visitor { begin_match, open_game, settle, status, story, undo }
 with test_tabs
 
 test "two people take turns, and undoing a pounce brings its victim back" {
+  set_time_limit(120s)
   tab = open_game()
   begin_match(tab, "friend", 1)
   undo(tab, "Ember the fox", "Back west, 3 strides")
@@ -15,6 +16,15 @@ test "two people take turns, and undoing a pounce brings its victim back" {
   undo(tab, "Slate the fox", "Leap south-east")
   expect story(tab) == ["Slate pounced on Bracken.", "Ember trotted 3 strides."]
   expect tab.texts(css(".ready b")) == ["Ember", "Conker", "Hazel", "Bracken"]
+  for name in ["Hazel the hare", "Bracken the hare", "Hazel the hare"] {
+    tab.press("h")
+    expect tab.texts(css(".offers h2")) == [name]
+  }
+
+  // Ember is now on Mist's mark. Two of its leaps end on bare snow, and one leads to Silver's den.
+  tab.press("f")
+  expect tab.texts(css(".dead-end .route")) == ["Leap north-west", "Leap east", "Leap south"]
+  expect tab.texts(css(".dead-end .outlook")) == ["dead end", "dead end", "dead end"]
 }
 
 test "a new match drops an undo that's being shown, or the computer's reply" {
@@ -24,6 +34,7 @@ test "a new match drops an undo that's being shown, or the computer's reply" {
   tab.click(css(".route", text: "Back west, 3 strides"))
   wait(each(300ms, 1400ms))
   begin_match(tab, "cub", 1)
+  expect status(tab) == "Your turn. Pick a ringed animal."
   wait(2s)
   expect story(tab).is_empty() and status(tab) == "Your turn. Pick a ringed animal."
   expect tab.is_visible("The Cub")
