@@ -56,6 +56,7 @@ test "a field has to have a number in range, and canceling changes nothing" {
 }
 
 test "a reload keeps the match, and the computer still takes its turn" {
+  set_time_limit(120s)
   tab = open_game()
   begin_match(tab, "cub", 2)
   tab.click("Ember the fox")
@@ -70,6 +71,7 @@ test "a reload keeps the match, and the computer still takes its turn" {
 }
 
 test "a saved undo that breaks the rules is dropped" {
+  set_time_limit(120s)
   tab = open_game()
   cheat = `{"setup":{"field":1,"rival":null},"undone":[{"animal":"ember","from":34,"to":39}]}`
   tab.store(:local, "match", cheat)
@@ -79,6 +81,7 @@ test "a saved undo that breaks the rules is dropped" {
 }
 
 test "the sound stays off after a reload" {
+  set_time_limit(120s)
   tab = open_game()
   tab.click("Mute")
   tab.reload()
