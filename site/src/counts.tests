@@ -1,0 +1,82 @@
+// What players are told about the ways home, on real snowfields.
+import test_tabs { css }
+import ./night/snowfield
+import ./rules/animals { Animal }
+import ./rules/duel { Duel }
+import ./rules/scene { Move }
+import ./search/forecast { Forecast }
+import ./views/words
+import ./visitor { begin_match, open_game, undo }
+
+fn find_undo(played: Duel, animal: Animal, route: Str) -> Move {
+  played.choices().first_where(move => move.animal == animal and words.route(move) == route)
+    else panic("that undo isn't offered")
+}
+
+fn play(edit played: Duel, animal: Animal, route: Str) {
+  expect played.undo(find_undo(played, animal, route))
+}
+
+// All that an undo's button says after its route.
+fn promises(played: Duel, move: Move) -> List<Text> {
+  offer = Forecast(played.scene, move)
+  [words.outlook(offer)] + offer.setbacks.map(words.setback)
+}
+
+fn says(played: Duel, animal: Animal, route: Str) -> List<Text> {
+  promises(played, find_undo(played, animal, route))
+}
+
+test "on snowfield 39, none of Conker's first undos hinders Rime" {
+  played = Duel(snowfield.opening(39))
+  expect words.standing(played.scene, :rime) == "3 to go"
+  moves = played.choices().filter(move => move.animal == :conker)
+  expect moves.size == 6
+  expect not moves.any(move => promises(played, move).any(line => line.contains("Rime")))
+  expect says(played, :conker, "Back south-west").has("Delays Bracken by 3.")
+  expect says(played, :conker, "Back west, north-west")[0] == "dead end"
+}
+
+test "on snowfield 39, the page counts Rime home in three" with test_tabs {
+  set_time_limit(120s)
+  tab = open_game()
+  begin_match(tab, "friend", 39)
+  undo(tab, "Conker the stoat", "Back west, south-east")
+  expect tab.texts(css("#standing-rime")) == ["3 to go"]
+  tab.click("Rime the stoat")
+  outlooks = tab.texts(css(".outlook"))
+  best = tab.texts(css(".route")).find("Back east, south-west") else panic("it's offered")
+  expect outlooks[best] == "2 to go"
+  expect outlooks.sorted() == ["2 to go", "3 to go", "3 to go", "3 to go"]
+  tab.press("escape")
+
+  undo(tab, "Rime the stoat", "Back east, south-west")
+  undo(tab, "Ember the fox", "Back east, 2 strides")
+  expect tab.texts(css("#standing-rime")) == ["2 to go"]
+  undo(tab, "Rime the stoat", "Leap east-north-east")
+  undo(tab, "Clove the hare", "Back west, south-west")
+  undo(tab, "Rime the stoat", "Back south-west, west, south-east")
+  expect tab.texts(css("#standing-rime")) == ["home"]
+}
+
+test "on snowfield 148, Ember's best undo leaves it one nearer" {
+  played = Duel(snowfield.opening(148))
+  expect words.standing(played.scene, :ember) == "4 to go"
+  expect says(played, :ember, "Back north-west, 2 strides")[0] == "3 to go"
+  expect says(played, :ember, "Back north-west")[0] == "4 to go"
+  expect says(played, :ember, "Back west")[0] == "4 to go"
+  expect says(played, :ember, "Back east, 2 strides") == ["5 to go", "Delays Mist by 1."]
+  expect says(played, :ember, "Back east") == ["6 to go", "Delays Mist by 1."]
+}
+
+test "on snowfield 549, Conker delays Ember without cutting it off" {
+  var played = Duel(snowfield.opening(549))
+  route = "Back south-east, east, north-east"
+  expect says(played, :conker, route) == ["1 to go", "Delays Ember by 1."]
+  play(edit played, :conker, route)
+  expect words.standing(played.scene, :ember) == "5 to go"
+}
+
+test "on snowfield 30, Ember gets home in five by undoing both pounces" {
+  expect words.standing(snowfield.opening(30), :ember) == "5 to go"
+}
