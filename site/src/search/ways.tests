@@ -1,3 +1,4 @@
+import random { Rng }
 import ../rules/sketches { pounce, spot, standing, walk }
 
 // An animal at the end of a straight trail from the eastern den.
@@ -46,4 +47,58 @@ test "a way never needs the same print twice" {
   sketch.set_prints(walk(:slate, spot(1, 0), [:south_east, :north_east]).prints, true)
   expect rough_length(sketch, :hazel) == 3
   expect way_home(sketch, :hazel) is none
+}
+
+// A trail that winds out from a den, with up to three pounce marks on it. It stays near the den, so
+// that it keeps crossing itself.
+fn tangle(animal: Animal, edit rng: Rng) -> Scene {
+  den = animal.side.dens()[rng.below(3)]
+  var sketch = Scene.at_dusk(), at = den, visited = List<grid.Spot>()
+  for _ in 0..10 + rng.below(20) {
+    print = grid.Print { from: at, heading: grid.Heading.all[rng.below(6)] }
+    next = print.to() else continue
+    if next == den or grid.distance(next, den) > 3 { continue }
+    sketch.set_prints([print], true)
+    if not visited.has(next) { visited.push(next) }
+    at = next
+  }
+
+  sketch.put(animal, at)
+  rng.shuffle(edit visited)
+  for hare in [Animal.mist, :birch, :hazel] {
+    if visited.pop() is some(mark) { sketch.put(hare, mark, is_caught: rng.chance(0.7)) }
+  }
+
+  sketch
+}
+
+// Makes every undo for real, from every scene that fewer undos have reached.
+fn fewest_undos(scene: Scene, animal: Animal) -> Int? {
+  var scenes = Set.of([scene]), undos = 0
+  while not scenes.is_empty() {
+    var earlier = Set<Scene>()
+    for reached in scenes {
+      if reached.is_home(animal) { return undos }
+      var cleared = copy reached
+      for other in Animal.all {
+        if other == animal or reached.place(other).is_caught { continue }
+        cleared.put(other, Scene.at_dusk().place(other).spot)
+      }
+
+      for move in undos_of(cleared, animal) { earlier.add(before(cleared, move)) }
+    }
+
+    scenes = earlier
+    undos += 1
+  }
+
+  none
+}
+
+test "on tangled trails, a way is just as long as trying every undo shows" (seed: u32) {
+  var rng = random.new(seed)
+  for animal in [Animal.ember, :conker, :clove, :slate, :rime] {
+    sketch = tangle(animal, edit rng)
+    expect way_home(sketch, animal)?.size == fewest_undos(sketch, animal)
+  }
 }
