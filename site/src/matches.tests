@@ -70,6 +70,19 @@ test "a reload keeps the match, and the computer still takes its turn" {
   expect story(tab)[1..] == first_undo
 }
 
+test "a match that an earlier version saved resumes where it was" {
+  set_time_limit(120s)
+  tab = open_game()
+  saved = `{"setup":{"field":274,"rival":null},"undone":[`
+    + `{"animal":"slate","from":15,"to":22,"prints":[{"from":15,"heading":"south_west"}]},`
+    + `{"animal":"ember","from":31,"to":46,"prints":[],"victim":"birch"}]}`
+  tab.store(:local, "match", saved)
+  tab.reload()
+  settle()
+  expect story(tab) == ["Slate trotted 1 stride.", "Ember pounced on Birch."]
+  expect status(tab) == "Russet's turn. Pick a ringed animal."
+}
+
 test "a saved undo that breaks the rules is dropped" {
   set_time_limit(120s)
   tab = open_game()

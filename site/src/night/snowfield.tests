@@ -40,3 +40,34 @@ test "matches that are played at random come to an end, and replay to their open
     expect replay(match_so_far.scene, match_so_far.undone) == scene
   }
 }
+
+fn fingerprint(number: FieldNumber) -> Int {
+  scene = opening(number)
+  places = scene.places.map(place => 2 * place.spot + Int(place.is_caught))
+  var hash = 0
+  for part in places + scene.prints.map(is_there => Int(is_there)) {
+    hash = (131 * hash + part) % 999_983
+  }
+
+  hash
+}
+
+// A saved match names its field by number, so these must never change. Most are fields that would
+// change if nights were judged by their true ways home.
+test fingerprint {
+  1    => 550496
+  2    => 771412
+  30   => 19599
+  39   => 141746
+  74   => 226754
+  82   => 268786
+  118  => 538879
+  148  => 372367
+  274  => 275156
+  549  => 258059
+  614  => 838681
+  698  => 286593
+  5196 => 7800
+  9835 => 542986
+  9999 => 876704
+}
