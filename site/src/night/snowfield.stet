@@ -4,10 +4,9 @@ import ../rules/animals { Side }
 import ../rules/duel { Duel, homes_to_win }
 import ../rules/scene { Scene }
 import ../rules/story { Story, replay }
-import ../search/forecast { Forecast }
 import ../search/opponent
-import ../search/ways
 import ./wander
+import ./yardstick
 
 pub const field_count = 9_999
 
@@ -41,14 +40,14 @@ fn is_even(scene: Scene) -> Bool {
   silver >= shortest_race and 0 <= russet - silver <= 1
 }
 
-// This is none if one of the survivors is cut off, or is just one undo from home.
+// This is none if one of the survivors seems to be cut off, or just one undo from home.
 fn race_length(scene: Scene, side: Side) -> Int? {
   var total = 0
   for animal in side.animals() {
     if scene.place(animal).is_caught { continue }
-    way = try ways.way_home(scene, animal)
-    if way.size < 2 { return none }
-    total += way.size
+    length = try yardstick.undos_to_go(scene, animal)
+    if length < 2 { return none }
+    total += length
   }
 
   total
@@ -60,7 +59,7 @@ fn makes_a_close_match(scene: Scene) -> Bool {
   var rehearsal = Duel(scene), is_contested = false
   while rehearsal.outcome() is none {
     move = opponent.choose(rehearsal.scene, rehearsal.turn, 1) else return false
-    is_contested = is_contested or Forecast(rehearsal.scene, move).hinders_a_rival()
+    is_contested = is_contested or yardstick.hinders_a_rival(rehearsal.scene, move)
     if not rehearsal.undo(move) { return false }
   }
 

@@ -2,6 +2,7 @@ import ../rules/animals { Animal }
 import ../rules/backward { before }
 import ../rules/grid
 import ../rules/readings
+import ../search/ways
 
 test "a number always gives the same field, and another gives another" {
   expect opening(1) == opening(1) and opening(1) != opening(2)

@@ -29,7 +29,3 @@ fn setback(animal: Animal, scene: Scene, earlier: Scene) -> Setback? {
     none
   }
 }
-
-pub fn Forecast.hinders_a_rival(self) -> Bool {
-  @setbacks.any(hindered => hindered.animal.side != @move.animal.side)
-}

@@ -12,7 +12,7 @@ fn theft() -> Move { walk(:slate, spot(3, 0), [:west]) }
 test "using up a rival's only trail cuts it off" {
   outlook = Forecast(shared_trail(), theft())
   expect outlook.setbacks == [Setback { animal: :ember, delay: none }]
-  expect outlook.hinders_a_rival() and outlook.way is none
+  expect outlook.way is none
 }
 
 test "a rival that has another trail is only delayed" {
@@ -23,5 +23,5 @@ test "a rival that has another trail is only delayed" {
 
 test "walking home hinders nobody who had no way" {
   outlook = Forecast(shared_trail(), walk(:ember, spot(4, 0), [:west, :west, :west]))
-  expect outlook.way?.size == 0 and not outlook.hinders_a_rival()
+  expect outlook.way?.size == 0 and outlook.setbacks.is_empty()
 }

@@ -4,7 +4,7 @@ import ../rules/backward { before, can_undo }
 import ../rules/duel { homes_to_win }
 import ../rules/readings { undos }
 import ../rules/scene { Move, Scene }
-import ./ways
+import ./rough { rough_length }
 
 pub table Skill | title: Str | turns_ahead: Int {
   cub           | "Cub"      | 0
@@ -38,7 +38,7 @@ pub fn choose(scene: Scene, side: Side, turns_ahead: Int) -> Move? uses nothing 
 
 // Without looking ahead, it takes the longest walk that doesn't leave the animal lost.
 fn hunch(scene: Scene, move: Move) -> (Bool, Int) {
-  (ways.rough_length(before(scene, move), move.animal) is none, -move.prints.size)
+  (rough_length(before(scene, move), move.animal) is none, -move.prints.size)
 }
 
 type Search { judgments_left: Int = patience }
@@ -106,7 +106,7 @@ fn cost(scene: Scene, animal: Animal) -> Int {
   // An animal that's home can't be cut off, which is worth an extra undo.
   if scene.is_home(animal) { return -1 }
   place = scene.place(animal)
-  if not place.is_caught { return ways.rough_length(scene, animal) else cut_off_cost }
+  if not place.is_caught { return rough_length(scene, animal) else cut_off_cost }
 
   var restored = scene
   restored.put(animal, place.spot)

@@ -1,5 +1,6 @@
 import ../rules/sketches { spot, standing, walk }
 import ../rules/grid
+import ./ways
 
 fn with_trails(take scene: Scene, trails: [Move]) -> Scene {
   for trail in trails { scene.set_prints(trail.prints, true) }

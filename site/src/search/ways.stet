@@ -1,9 +1,9 @@
 // Searches one animal's possible pasts for its shortest way home.
-import ../rules/animals { Animal, is_den }
+import ../rules/animals { Animal }
 import ../rules/backward { before, can_undo }
-import ../rules/grid { Spot, spot_count }
 import ../rules/readings { undos_of }
 import ../rules/scene { Move, Place, Scene }
+import ./rough { rough_way }
 
 // Whether an animal could make these undos one after another, and would then be home. Everyone else
 // steps aside before each, including a hare that an earlier one has brought back.
@@ -23,11 +23,6 @@ pub fn way_home(scene: Scene, animal: Animal) -> List<Move>? {
   }
 
   exact_way(left_alone(scene, animal), animal)
-}
-
-// A quicker estimate of that way's length, which is never too long and is rarely too short.
-pub fn rough_length(scene: Scene, animal: Animal) -> Int? {
-  rough_way(left_alone(scene, animal), animal)?.size
 }
 
 // The others step aside into their dens, and the pounce marks stay.
@@ -60,36 +55,4 @@ fn exact_way(scene: Scene, animal: Animal) -> List<Move>? {
   })
 
   ways.min_by(other => other.size)
-}
-
-// A breadth-first search over spots. It erases nothing, so a way that loops may use a print twice.
-fn rough_way(scene: Scene, animal: Animal) -> List<Move>? {
-  start = scene.place(animal)
-  if start.is_caught { return none }
-
-  var supposed = copy scene
-  var reached_by = List.filled<Move?>(spot_count, none)
-  var queue: List<Spot> = [start.spot], searched = 0
-  while queue.get(searched) is some(spot) {
-    if is_den(spot) { return moves_to(spot, reached_by) }
-    searched += 1
-    supposed.put(animal, spot)
-    for move in undos_of(supposed, animal) {
-      if move.from == start.spot or reached_by[move.from] is not none { continue }
-      queue.push(move.from)
-      reached_by[move.from] = move
-    }
-  }
-
-  none
-}
-
-fn moves_to(den: Spot, reached_by: [Move?]) -> List<Move> {
-  var moves = List<Move>(), spot = den
-  while reached_by[spot] is some(move) {
-    moves.push(move)
-    spot = move.to
-  }
-
-  moves.reversed()
 }

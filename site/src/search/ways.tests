@@ -1,4 +1,5 @@
 import random { Rng }
+import ../rules/grid
 import ../rules/sketches { pounce, spot, standing, walk }
 
 // An animal at the end of a straight trail from the eastern den.
@@ -45,7 +46,7 @@ test "a way never needs the same print twice" {
   // Going round the triangle would make the hare's trail even, but only by reusing its last print.
   var sketch = after_strides(:hazel, 3)
   sketch.set_prints(walk(:slate, spot(1, 0), [:south_east, :north_east]).prints, true)
-  expect rough_length(sketch, :hazel) == 3
+  expect rough.rough_length(sketch, :hazel) == 3
   expect way_home(sketch, :hazel) is none
 }
 
