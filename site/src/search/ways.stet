@@ -1,9 +1,9 @@
 // Searches one animal's possible pasts for its shortest way home.
 import ../rules/animals { Animal }
 import ../rules/backward { before, can_undo }
+import ../rules/grid { Print, Spot }
 import ../rules/readings { undos_of }
 import ../rules/scene { Move, Place, Scene }
-import ./rough { rough_way }
 
 // Whether an animal could make these undos one after another, and would then be home. Everyone else
 // steps aside before each, including a hare that an earlier one has brought back.
@@ -22,7 +22,14 @@ pub fn way_home(scene: Scene, animal: Animal) -> List<Move>? {
     if leads_home(scene, animal, other) { result is some(way) and way.size <= other.size }
   }
 
-  exact_way(left_alone(scene, animal), animal)
+  // There are too many pasts to keep track of every print in each, and few prints are ever wanted
+  // twice. So a print is only treated as scarce once some way has tried to use it twice.
+  start = left_alone(scene, animal)
+  var scarce = List<Print>()
+  loop {
+    way = try shortest_loose_way(start, animal, scarce)
+    scarce.push(reused_print(way) else return way)
+  }
 }
 
 // The others step aside into their dens, and the pounce marks stay.
@@ -44,15 +51,44 @@ pub fn left_alone(scene: Scene, animal: Animal) -> Scene {
   lonely
 }
 
-// If the rough way uses a print twice, this tries each first undo for real.
-fn exact_way(scene: Scene, animal: Animal) -> List<Move>? {
-  way = try rough_way(scene, animal)
-  prints = way.flat_map(move => move.prints)
-  if Set.of(prints).size == prints.size { return way }
+fn reused_print(way: [Move]) -> Print? {
+  first = try way.first()
+  rest = way[1..]
+  first.prints.first_where(print => rest.any(move => move.prints.has(print)))
+    else reused_print(rest)
+}
 
-  ways = undos_of(scene, animal).filter_map(first => {
-    exact_way(before(scene, first), animal).map(rest => [first] + rest)
-  })
+// A loose undo erases only the prints that are scarce.
+fn loosely_before(scene: Scene, move: Move, scarce: [Print]) -> Scene {
+  erased = move.prints.filter(print => scarce.has(print))
+  earlier = before(scene, Move { ..move, prints: erased })
+  if move.victim is none { earlier } else { left_alone(earlier, move.animal) }
+}
 
-  ways.min_by(other => other.size)
+// A scene that the search has reached, and the loose undos that led to it. The animal's spot is kept
+// too, as a quick way to tell most pasts apart.
+data Past { scene: Scene, spot: Spot, way: List<Move> = [] }
+
+// A breadth-first search. It goes by scenes and not by spots, since it can be worth coming back to a
+// spot once a pounce's mark has gone.
+fn shortest_loose_way(start: Scene, animal: Animal, scarce: [Print]) -> List<Move>? {
+  var pasts: List<Past> = [Past { scene: start, spot: start.place(animal).spot }], searched = 0
+  while searched < pasts.size {
+    past = copy pasts[searched]
+    if past.scene.is_home(animal) { return past.way }
+    for move in undos_of(past.scene, animal) {
+      earlier = Past { scene: loosely_before(past.scene, move, scarce), spot: move.from, way: past.way + [move] }
+      if not pasts.any(known => known.is_as_good_as(earlier, scarce)) { pasts.push(earlier) }
+    }
+
+    searched += 1
+  }
+
+  none
+}
+
+fn Past.is_as_good_as(self, other: Past, scarce: [Print]) -> Bool {
+  @spot == other.spot
+    and @scene.places == other.scene.places
+    and scarce.all(print => @scene.has(print) or not other.scene.has(print))
 }

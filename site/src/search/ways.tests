@@ -1,6 +1,6 @@
 import random { Rng }
-import ../rules/grid
 import ../rules/sketches { pounce, spot, standing, walk }
+import ./rough
 
 // An animal at the end of a straight trail from the eastern den.
 fn after_strides(animal: Animal, strides: Size) -> Scene {
@@ -40,6 +40,20 @@ test "undoing a pounce can carry a hunter to another trail" {
   sketch.put(:mist, spot(3, -2), is_caught: true)
   way = way_home(sketch, :ember) else panic("there's a way")
   expect way == [pounce(:ember, spot(3, 0), spot(3, -2), :mist), walk(:ember, spot(4, 0), [:west])]
+}
+
+test "once a pounce is undone, neither its mark nor its hare is in the way" {
+  var sketch = after_strides(:ember, 3)
+  sketch.put(:ember, spot(3, 0))
+  sketch.put(:mist, spot(3, 0), is_caught: true)
+  way = way_home(sketch, :ember) else panic("there's a way")
+  expect way == [pounce(:ember, spot(1, 0), spot(3, 0), :mist), walk(:ember, spot(4, 0), [:west, :west, :west])]
+}
+
+test "the prints that led to a pounce's mark aren't there to cross it by" {
+  var sketch = after_strides(:ember, 3)
+  sketch.put(:mist, spot(3, 0), is_caught: true)
+  expect way_home(sketch, :ember) is none
 }
 
 test "a way never needs the same print twice" {
