@@ -1,10 +1,13 @@
 // What players are told about the ways home, on real snowfields.
+import random
 import test_tabs { css }
 import ./night/snowfield
 import ./rules/animals { Animal }
+import ./rules/backward { before }
 import ./rules/duel { Duel }
-import ./rules/scene { Move }
-import ./search/forecast { Forecast }
+import ./rules/scene { Move, Scene }
+import ./search/forecast { Setback, forecasts }
+import ./search/ways { way_home }
 import ./views/words
 import ./visitor { begin_match, open_game, undo }
 
@@ -19,7 +22,7 @@ fn play(edit played: Duel, animal: Animal, route: Str) {
 
 // All that an undo's button says after its route.
 fn promises(played: Duel, move: Move) -> List<Text> {
-  offer = Forecast(played.scene, move)
+  offer = forecasts(played.scene, [move])[0]
   [words.outlook(offer)] + offer.setbacks.map(words.setback)
 }
 
@@ -79,4 +82,30 @@ test "on snowfield 549, Conker delays Ember without cutting it off" {
 
 test "on snowfield 30, Ember gets home in five by undoing both pounces" {
   expect words.standing(snowfield.opening(30), :ember) == "5 to go"
+}
+
+// Counts everyone else's way afresh, on both sides of an undo.
+fn recounted_setbacks(scene: Scene, move: Move) -> List<Setback> {
+  var found = List<Setback>()
+  for animal in Animal.all {
+    if animal == move.animal { continue }
+    old_count = way_home(scene, animal)?.size else continue
+    delay = way_home(before(scene, move), animal).map(way => way.size - old_count)
+    if delay is some(undos) and undos <= 0 { continue }
+    found.push(Setback { animal, delay })
+  }
+
+  found
+}
+
+test "all through a match, each undo's forecast agrees with the counts that follow it" {
+  number = each(1, 30, 39, 148, 549, 795, 3892, 7462)
+  var played = Duel(snowfield.opening(number)), rng = random.new(number)
+  while rng.choice(played.choices()) is some(move) {
+    for offer in forecasts(played.scene, played.choices()) {
+      expect offer.setbacks == recounted_setbacks(played.scene, offer.move)
+    }
+
+    expect played.undo(move)
+  }
 }

@@ -7,10 +7,12 @@ fn shared_trail() -> Scene {
   sketch
 }
 
+fn forecast_of(scene: Scene, move: Move) -> Forecast { forecasts(scene, [move])[0] }
+
 fn theft() -> Move { walk(:slate, spot(3, 0), [:west]) }
 
 test "using up a rival's only trail cuts it off" {
-  outlook = Forecast(shared_trail(), theft())
+  outlook = forecast_of(shared_trail(), theft())
   expect outlook.setbacks == [Setback { animal: :ember, delay: none }]
   expect outlook.way is none
 }
@@ -18,10 +20,10 @@ test "using up a rival's only trail cuts it off" {
 test "a rival that has another trail is only delayed" {
   var sketch = shared_trail()
   sketch.set_prints(walk(:ember, spot(4, 0), [:north_west, :west, :west, :south_west]).prints, true)
-  expect Forecast(sketch, theft()).setbacks == [Setback { animal: :ember, delay: 2 }]
+  expect forecast_of(sketch, theft()).setbacks == [Setback { animal: :ember, delay: 2 }]
 }
 
 test "walking home hinders nobody who had no way" {
-  outlook = Forecast(shared_trail(), walk(:ember, spot(4, 0), [:west, :west, :west]))
+  outlook = forecast_of(shared_trail(), walk(:ember, spot(4, 0), [:west, :west, :west]))
   expect outlook.way?.size == 0 and outlook.setbacks.is_empty()
 }

@@ -65,19 +65,24 @@ fn loosely_before(scene: Scene, move: Move, scarce: [Print]) -> Scene {
   if move.victim is none { earlier } else { left_alone(earlier, move.animal) }
 }
 
-// A scene that the search has reached, and the loose undos that led to it. The animal's spot is kept
-// too, as a quick way to tell most pasts apart.
+// A scene that the search has reached, and the loose undos that led to it. The animal's spot is
+// kept too, as a quick way to tell most pasts apart.
 data Past { scene: Scene, spot: Spot, way: List<Move> = [] }
 
-// A breadth-first search. It goes by scenes and not by spots, since it can be worth coming back to a
-// spot once a pounce's mark has gone.
+// A breadth-first search. It goes by scenes and not by spots, since it can be worth coming back to
+// a spot once a pounce's mark has gone.
 fn shortest_loose_way(start: Scene, animal: Animal, scarce: [Print]) -> List<Move>? {
   var pasts: List<Past> = [Past { scene: start, spot: start.place(animal).spot }], searched = 0
   while searched < pasts.size {
     past = copy pasts[searched]
     if past.scene.is_home(animal) { return past.way }
     for move in undos_of(past.scene, animal) {
-      earlier = Past { scene: loosely_before(past.scene, move, scarce), spot: move.from, way: past.way + [move] }
+      earlier = Past {
+        scene: loosely_before(past.scene, move, scarce),
+        spot: move.from,
+        way: past.way + [move],
+      }
+
       if not pasts.any(known => known.is_as_good_as(earlier, scarce)) { pasts.push(earlier) }
     }
 

@@ -47,7 +47,10 @@ test "once a pounce is undone, neither its mark nor its hare is in the way" {
   sketch.put(:ember, spot(3, 0))
   sketch.put(:mist, spot(3, 0), is_caught: true)
   way = way_home(sketch, :ember) else panic("there's a way")
-  expect way == [pounce(:ember, spot(1, 0), spot(3, 0), :mist), walk(:ember, spot(4, 0), [:west, :west, :west])]
+  expect way == [
+    pounce(:ember, spot(1, 0), spot(3, 0), :mist),
+    walk(:ember, spot(4, 0), [:west, :west, :west]),
+  ]
 }
 
 test "the prints that led to a pounce's mark aren't there to cross it by" {

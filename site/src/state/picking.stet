@@ -3,7 +3,7 @@ import ../picture/layout { Point }
 import ../picture/targets { Target }
 import ../rules/animals { Animal }
 import ../rules/scene { Move }
-import ../search/forecast { Forecast }
+import ../search/forecast { Forecast, forecasts }
 import ../search/ways
 import ./game
 
@@ -20,7 +20,7 @@ pub live shown_way = find_shown_way()
 fn list_offers() -> List<Forecast> {
   duel = game.duel else return []
   moves = game.choices.filter(move => move.animal == @picked)
-  moves.map(move => Forecast(duel.scene, move)).sorted_by(offer => {
+  forecasts(duel.scene, moves).sorted_by(offer => {
     (offer.way is none, offer.move.prints.size, offer.move.from, layout.eastness(offer.move.prints))
   })
 }
