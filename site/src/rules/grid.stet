@@ -70,3 +70,15 @@ pub fn Print.index(self) -> Int { @from * 6 + Int(@heading) }
 pub fn print_into(spot: Spot, heading: Heading) -> Print? {
   Print { from: try neighbor(spot, heading.opposite()), heading }
 }
+
+const are_neighbors_mutual: Bool = List.filled_by(print_count, i => i).all(index => {
+  to = neighbors[index] else return true
+  neighbors[to * 6 + (index + 3) % 6] == Spot.of(index / 6)
+})
+
+pub proof fn a_print_is_found_from_its_end(print: Print, end: Spot) {
+  require print.to() == end
+  claim print_into(end, print.heading) == print
+
+  prove are_neighbors_mutual
+}

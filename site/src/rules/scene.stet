@@ -97,8 +97,24 @@ fn Scene.can_cross(self, animal: Animal, spot: Spot) -> Bool {
 
 // Whether the prints lead from the move's start to its end, with none of them used twice.
 fn Move.is_unbroken(self) -> Bool {
+  claim if result {
+    @prints.first()?.from == @from and @prints.last()?.to() == @to
+  }
+
+  claim if result {
+    every i in 1..@prints.size { @prints[i - 1].to() == @prints[i].from }
+  }
+
   var spot = @from
   for i, print in @prints {
+    invariant if i == 0 {
+      spot == @from
+    } else {
+      @prints[0].from == @from and @prints[i - 1].to() == spot
+    }
+
+    invariant every j in 1..i { @prints[j - 1].to() == @prints[j].from }
+
     if print.from != spot or @prints[..i].has(print) { return false }
     spot = print.to() else return false
   }
