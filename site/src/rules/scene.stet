@@ -39,7 +39,18 @@ pub fn Scene.put(edit self, animal: Animal, spot: Spot, is_caught: Bool = false)
 pub fn Scene.has(self, print: Print) -> Bool { @prints[print.index()] }
 
 pub fn Scene.set_prints(edit self, prints: [Print], is_there: Bool) {
-  for print in prints { @prints[print.index()] = is_there }
+  claim every i in 0..print_count {
+    @prints[i] == if prints.any(print => print.index() == i) { is_there } else { (old @prints)[i] }
+  }
+
+  for done, print in prints {
+    invariant every i in 0..print_count {
+      @prints[i]
+        == if prints[..done].any(other => other.index() == i) { is_there } else { (old @prints)[i] }
+    }
+
+    @prints[print.index()] = is_there
+  }
 }
 
 pub fn Scene.is_home(self, animal: Animal) -> Bool { den_owner(@place(animal).spot) == animal.side }
@@ -103,6 +114,10 @@ fn Move.is_unbroken(self) -> Bool {
 
   claim if result {
     every i in 1..@prints.size { @prints[i - 1].to() == @prints[i].from }
+  }
+
+  claim if result {
+    every i in 0..@prints.size { not @prints[..i].has(@prints[i]) }
   }
 
   var spot = @from

@@ -5,6 +5,8 @@ import ../rules/grid { Print, Spot }
 import ../rules/readings { undos_of }
 import ../rules/scene { Move, Place, Scene }
 
+part proofs/ways
+
 // Whether an animal could make these undos one after another, and would then be home. Everyone else
 // steps aside before each, including a hare that an earlier one has brought back.
 pub spec fn leads_home(scene: Scene, animal: Animal, way: [Move]) -> Bool {
@@ -27,7 +29,15 @@ pub fn way_home(scene: Scene, animal: Animal) -> List<Move>? {
   start = left_alone(scene, animal)
   var scarce = List<Print>()
   loop {
+    prove every other: List<Move> {
+      if leads_home(scene, animal, other) { loosely_leads_home(start, animal, scarce, other) }
+    } by {
+      a_real_way_is_a_loose_one(start, scene, animal, scarce, other)
+    }
+
     way = try shortest_loose_way(start, animal, scarce)
+    proof a_loose_way_uses_what_is_there(start, animal, scarce, way)
+    proof a_loose_way_without_reuse_is_real(start, scene, animal, scarce, way)
     scarce.push(reused_print(way) else return way)
   }
 }
@@ -60,6 +70,10 @@ fn reused_print(way: [Move]) -> Print? {
 
 // A loose undo erases only the prints that are scarce.
 fn loosely_before(scene: Scene, move: Move, scarce: [Print]) -> Scene {
+  claim every print: Print {
+    result.has(print) == (scene.has(print) and not (move.prints.has(print) and scarce.has(print)))
+  }
+
   erased = move.prints.filter(print => scarce.has(print))
   earlier = before(scene, Move { ..move, prints: erased })
   if move.victim is none { earlier } else { left_alone(earlier, move.animal) }
@@ -72,23 +86,49 @@ data Past { scene: Scene, spot: Spot, way: List<Move> = [] }
 // A breadth-first search. It goes by scenes and not by spots, since it can be worth coming back to
 // a spot once a pounce's mark has gone.
 fn shortest_loose_way(start: Scene, animal: Animal, scarce: [Print]) -> List<Move>? {
+  claim if result is some(way) { loosely_leads_home(start, animal, scarce, way) }
+  claim every other: List<Move> {
+    if loosely_leads_home(start, animal, scarce, other) {
+      result is some(way) and way.size <= other.size
+    }
+  }
+
   var pasts: List<Past> = [Past { scene: start, spot: start.place(animal).spot }], searched = 0
   while searched < pasts.size {
+    invariant are_reached(pasts, start, animal, scarce)
+    invariant are_in_order(pasts, searched)
+    invariant are_searched(pasts, searched, animal, scarce)
+
+    proof no_way_has_been_missed(pasts, searched, start, animal, scarce)
+
     past = copy pasts[searched]
     if past.scene.is_home(animal) { return past.way }
-    for move in undos_of(past.scene, animal) {
+    moves = undos_of(past.scene, animal)
+    for tried, move in moves {
+      invariant searched < pasts.size and pasts[searched] == past
+      invariant are_reached(pasts, start, animal, scarce)
+      invariant are_in_order(pasts, searched)
+      invariant are_searched(pasts, searched, animal, scarce)
+      invariant every i in 0..tried { is_followed(pasts, past, moves[i], scarce) }
+
       earlier = Past {
         scene: loosely_before(past.scene, move, scarce),
         spot: move.from,
         way: past.way + [move],
       }
 
+      proof a_loose_way_grows(start, animal, scarce, past.way, move)
+      prove is_reached(earlier, start, animal, scarce)
+      proof a_good_past_covers_another(pasts, earlier, start, animal, scarce)
+      proof a_new_past_spoils_nothing(pasts, earlier, scarce)
       if not pasts.any(known => known.is_as_good_as(earlier, scarce)) { pasts.push(earlier) }
+      prove is_followed(pasts, past, move, scarce)
     }
 
     searched += 1
   }
 
+  proof no_way_has_been_missed(pasts, searched, start, animal, scarce)
   none
 }
 
