@@ -42,9 +42,6 @@ pub proof fn an_undo_erases_just_its_prints(scene: Scene, move: Move, print: Pri
 
   spec uses_of_print = move.prints.count(other => other == print)
   claim uses_of_print == Int(scene.has(print)) - Int(before(scene, move).has(print))
-
-  prove before(scene, move).has(print) == (scene.has(print) and not move.prints.has(print))
-  prove uses_of_print <= 1
 }
 
 // An undo can't bring a rival home, so the two sides never get their third animal in together.

@@ -43,14 +43,7 @@ pub fn Scene.set_prints(edit self, prints: [Print], is_there: Bool) {
     @prints[i] == if prints.any(print => print.index() == i) { is_there } else { (old @prints)[i] }
   }
 
-  for done, print in prints {
-    invariant every i in 0..print_count {
-      @prints[i]
-        == if prints[..done].any(other => other.index() == i) { is_there } else { (old @prints)[i] }
-    }
-
-    @prints[print.index()] = is_there
-  }
+  for print in prints { @prints[print.index()] = is_there }
 }
 
 pub fn Scene.is_home(self, animal: Animal) -> Bool { den_owner(@place(animal).spot) == animal.side }
@@ -127,8 +120,6 @@ fn Move.is_unbroken(self) -> Bool {
     } else {
       @prints[0].from == @from and @prints[i - 1].to() == spot
     }
-
-    invariant every j in 1..i { @prints[j - 1].to() == @prints[j].from }
 
     if print.from != spot or @prints[..i].has(print) { return false }
     spot = print.to() else return false

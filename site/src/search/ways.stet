@@ -95,9 +95,10 @@ fn shortest_loose_way(start: Scene, animal: Animal, scarce: [Print]) -> List<Mov
 
   var pasts: List<Past> = [Past { scene: start, spot: start.place(animal).spot }], searched = 0
   while searched < pasts.size {
+    // Each past has a loose way to it, the nearest come first, and no undo has been passed over.
     invariant are_reached(pasts, start, animal, scarce)
-    invariant are_in_order(pasts, searched)
-    invariant are_searched(pasts, searched, animal, scarce)
+      and are_in_order(pasts, searched)
+      and are_searched(pasts, searched, animal, scarce)
 
     proof no_way_has_been_missed(pasts, searched, start, animal, scarce)
 
@@ -106,9 +107,7 @@ fn shortest_loose_way(start: Scene, animal: Animal, scarce: [Print]) -> List<Mov
     moves = undos_of(past.scene, animal)
     for tried, move in moves {
       invariant searched < pasts.size and pasts[searched] == past
-      invariant are_reached(pasts, start, animal, scarce)
       invariant are_in_order(pasts, searched)
-      invariant are_searched(pasts, searched, animal, scarce)
       invariant every i in 0..tried { is_followed(pasts, past, moves[i], scarce) }
 
       earlier = Past {
@@ -118,9 +117,7 @@ fn shortest_loose_way(start: Scene, animal: Animal, scarce: [Print]) -> List<Mov
       }
 
       proof a_loose_way_grows(start, animal, scarce, past.way, move)
-      prove is_reached(earlier, start, animal, scarce)
       proof a_good_past_covers_another(pasts, earlier, start, animal, scarce)
-      proof a_new_past_spoils_nothing(pasts, earlier, scarce)
       if not pasts.any(known => known.is_as_good_as(earlier, scarce)) { pasts.push(earlier) }
       prove is_followed(pasts, past, move, scarce)
     }

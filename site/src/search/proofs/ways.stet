@@ -96,7 +96,6 @@ proof fn a_loose_way_without_reuse_is_real(
 
   if reused_print(way) is none and way.first() is some(first) {
     lonely = left_alone(real, animal)
-    other_prints_do_not_matter(loose, lonely, first)
     later_prints_remain(lonely, way)
     a_loose_undo_covers_a_real_one(loose, real, first, scarce)
     earlier = loosely_before(loose, first, scarce)
@@ -112,7 +111,6 @@ proof fn a_loose_way_grows(scene: Scene, animal: Animal, scarce: [Print], way: [
   }
 
   if way.first() is some(first) {
-    prove (way + [move])[1..] == way[1..] + [move]
     a_loose_way_grows(loosely_before(scene, first, scarce), animal, scarce, way[1..], move)
   }
 }
@@ -167,14 +165,6 @@ proof fn a_good_past_covers_another(
   require are_reached(pasts, start, animal, scarce) and is_reached(other, start, animal, scarce)
   claim every past in pasts {
     if past.is_as_good_as(other, scarce) { covers(past.scene, other.scene) }
-  }
-}
-
-proof fn a_new_past_spoils_nothing(pasts: [Past], added: Past, scarce: [Print]) {
-  claim every past: Past {
-    every move: Move {
-      if is_followed(pasts, past, move, scarce) { is_followed(pasts + [added], past, move, scarce) }
-    }
   }
 }
 
