@@ -9,7 +9,7 @@ import ./rules/scene { Move, Scene }
 import ./search/forecast { Setback, forecasts }
 import ./search/ways { way_home }
 import ./views/words
-import ./visitor { begin_match, open_game, undo }
+import ./visitor { begin_match, ink_at, open_game, settle, undo }
 
 fn find_undo(played: Duel, animal: Animal, route: Str) -> Move {
   played.choices().first_where(move => move.animal == animal and words.route(move) == route)
@@ -46,7 +46,13 @@ test "on snowfield 39, the page counts Rime home in three" with test_tabs {
   begin_match(tab, "friend", 39)
   undo(tab, "Conker the stoat", "Back west, south-east")
   expect tab.texts(css("#standing-rime")) == ["3 to go"]
+
+  // Its way is drawn to the south-eastern den.
+  expect ink_at(tab, 0.0, 4.0) == :bare
   tab.click("Rime the stoat")
+  settle()
+  expect ink_at(tab, 0.0, 4.0) == :silver
+
   outlooks = tab.texts(css(".outlook"))
   best = tab.texts(css(".route")).find("Back east, south-west") else panic("it's offered")
   expect outlooks[best] == "2 to go"
