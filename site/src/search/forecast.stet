@@ -25,7 +25,7 @@ pub fn forecasts(scene: Scene, moves: [Move]) -> List<Forecast> {
   })
 }
 
-// Whether an undo uses up a print or a mark that another animal's needs. Nothing else can delay it.
+// An undo can only delay another animal by using up a print or a mark that's on its way.
 fn takes_from(move: Move, other: Move) -> Bool {
   is_same_pounce = move.victim is not none and move.victim == other.victim
   move.animal != other.animal
