@@ -101,17 +101,10 @@ fn Scene.can_cross(self, animal: Animal, spot: Spot) -> Bool {
 
 // Whether the prints lead from the move's start to its end, with none of them used twice.
 fn Move.is_unbroken(self) -> Bool {
-  claim if result {
-    @prints.first()?.from == @from and @prints.last()?.to() == @to
-  }
-
-  claim if result {
-    every i in 1..@prints.size { @prints[i - 1].to() == @prints[i].from }
-  }
-
-  claim if result {
-    every i in 0..@prints.size { not @prints[..i].has(@prints[i]) }
-  }
+  spec joins_its_ends = @prints.first()?.from == @from and @prints.last()?.to() == @to
+  spec has_no_gap = every i in 1..@prints.size { @prints[i - 1].to() == @prints[i].from }
+  spec has_no_repeat = every i in 0..@prints.size { not @prints[..i].has(@prints[i]) }
+  claim result == (joins_its_ends and has_no_gap and has_no_repeat and @to != @from)
 
   var spot = @from
   for i, print in @prints {
