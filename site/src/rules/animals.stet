@@ -31,7 +31,11 @@ pub table Animal | title: Str | side: Side | species: Species {
 
 pub const animal_count = 10
 
-pub fn Side.animals(self) -> List<Animal> { Animal.all.filter(animal => animal.side == self) }
+pub fn Side.animals(self) -> List<Animal> {
+  claim every animal: Animal { result.has(animal) == (animal.side == self) }
+
+  Animal.all.filter(animal => animal.side == self)
+}
 
 // Foxes and stoats hunt the other side's hares.
 pub fn Animal.hunts(self, other: Animal) -> Bool {

@@ -71,14 +71,21 @@ pub fn Duel.outcome(self) -> Outcome? {
   }
 }
 
+// Whether the rules let this undo be made now.
+pub spec fn Duel.allows(self, move: Move) -> Bool {
+  is_open = every side: Side { @scene.home_count(side) < 3 }
+  is_open and move.animal.side == @turn and can_undo(@scene, move)
+}
+
 pub fn Duel.choices(self) -> List<Move> {
+  claim every move: Move { result.has(move) == @allows(move) }
+
   if @outcome() is none { undos(@scene, @turn) } else { [] }
 }
 
 // Returns false if the undo is refused.
 pub fn Duel.undo(edit self, move: Move) -> Bool {
-  spec is_open = every side: Side { old @scene.home_count(side) < 3 }
-  claim result == (is_open and move.animal.side == old @turn and can_undo(old @scene, move))
+  claim result == (old self).allows(move)
   claim if result { @undone == [move] + old @undone } else { identical(self, old self) }
   claim @opening == old @opening
 

@@ -4,10 +4,21 @@ import ./backward { can_undo }
 import ./grid { Heading, Print, Spot }
 import ./scene { Move, Place, Scene, pounce_length }
 
+pub spec fn has_an_undo(scene: Scene, side: Side) -> Bool {
+  any move: Move { move.animal.side == side and can_undo(scene, move) }
+}
+
 pub fn undos(scene: Scene, side: Side) -> List<Move> {
   claim every move in result { move.animal.side == side and can_undo(scene, move) }
+  claim every move: Move {
+    if move.animal.side == side and can_undo(scene, move) { result.has(move) }
+  }
 
-  side.animals().flat_map(animal => undos_of(scene, animal))
+  claim result.is_empty() == not has_an_undo(scene, side)
+
+  found = side.animals().flat_map(animal => undos_of(scene, animal))
+  prove if found.first() is some(move) { move.animal.side == side and can_undo(scene, move) }
+  found
 }
 
 pub fn undos_of(scene: Scene, animal: Animal) -> List<Move> {

@@ -49,4 +49,9 @@ test "every undo that the rules allow is found, once" (places: [Place; 10], seed
     found = undos_of(scene, animal)
     expect found.size == allowed.size and allowed.all(move => found.has(move))
   }
+
+  for side in Side.all {
+    offered = undos(scene, side)
+    expect Set.of(offered).size == offered.size
+  }
 }

@@ -2,7 +2,7 @@
 import ../rules/animals { Animal, Side }
 import ../rules/backward { before, can_undo }
 import ../rules/duel { homes_to_win }
-import ../rules/readings { undos }
+import ../rules/readings { has_an_undo, undos }
 import ../rules/scene { Move, Scene }
 import ./rough { rough_length }
 
@@ -25,7 +25,7 @@ const beyond_any_score = 2 * winning_score
 
 pub fn choose(scene: Scene, side: Side, turns_ahead: Int) -> Move? uses nothing {
   claim if result is some(move) { move.animal.side == side and can_undo(scene, move) }
-  claim (result is none) == undos(scene, side).is_empty()
+  claim (result is none) == not has_an_undo(scene, side)
 
   moves = undos(scene, side)
   if turns_ahead == 0 { return moves.min_by(move => hunch(scene, move)) }
