@@ -2,7 +2,7 @@
 import ./animals { Animal, Side }
 import ./backward { before, can_undo }
 import ./grid { Print }
-import ./readings { undos }
+import ./readings { has_an_undo, undos }
 import ./scene { Move, Scene }
 import ./story { Story, leads_to }
 
@@ -29,6 +29,13 @@ pub type Duel {
     times_restored(@undone, hare)
       == Int(@opening.place(hare).is_caught) - Int(@scene.place(hare).is_caught)
   }
+  // The side that's due has the turn if it has an undo, and otherwise it waits.
+  claim (@turn == side_due(@undone)) == has_an_undo(@scene, side_due(@undone))
+
+// Russet goes first, and after an undo it's the other side that's due.
+spec fn side_due(undone: [Move]) -> Side {
+  if undone.first()?.animal.side == :russet { :silver } else { :russet }
+}
 
 spec fn times_erased(moves: [Move], print: Print) -> Int {
   moves.sum(move => move.prints.count(other => other == print))
@@ -57,6 +64,20 @@ fn next_to_move(scene: Scene, due: Side) -> Side {
 pub fn Duel.outcome(self) -> Outcome? {
   claim (result is some(:won(_))) == any side: Side { @scene.home_count(side) >= 3 }
   claim if result is some(:won(side)) { @scene.home_count(side) >= 3 }
+
+  // Otherwise it ends only when neither side has an undo, and then the score decides.
+  spec has_run_out = every side: Side {
+    @scene.home_count(side) < 3 and not has_an_undo(@scene, side)
+  }
+
+  spec russet_homes = @scene.home_count(:russet)
+  spec silver_homes = @scene.home_count(:silver)
+  claim (result == :ahead(:russet)) == (has_run_out and russet_homes > silver_homes)
+  claim (result == :ahead(:silver)) == (has_run_out and silver_homes > russet_homes)
+  claim (result == :drawn) == (has_run_out and russet_homes == silver_homes)
+
+  // A match never hangs with nothing to choose, and never goes on once it has a result.
+  claim (result is none) == any move: Move { @allows(move) }
 
   for side in Side.all {
     if @scene.home_count(side) >= homes_to_win { return :won(side) }
@@ -88,6 +109,11 @@ pub fn Duel.undo(edit self, move: Move) -> Bool {
   claim result == (old self).allows(move)
   claim if result { @undone == [move] + old @undone } else { identical(self, old self) }
   claim @opening == old @opening
+
+  // Nobody gets a second turn in a row while the rival has an undo, or scores for the rival.
+  spec rival = move.animal.side.rival()
+  claim if result and has_an_undo(@scene, rival) { @turn == rival }
+  claim @scene.home_count(rival) == old @scene.home_count(rival)
 
   if Side.all.any(side => @scene.home_count(side) >= homes_to_win) { return false }
   if move.animal.side != @turn or not can_undo(@scene, move) { return false }

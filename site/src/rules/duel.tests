@@ -41,6 +41,20 @@ test "a side with nothing to undo waits" {
   expect duel.turn == :russet and duel.choices() == [conker_sets_out()]
 }
 
+test "Russet goes first, unless it has nothing to undo" {
+  strays = [Animal.hazel, :bracken, :clove, :mist, :birch, :pearl]
+  expect duel_after([slate_sets_out(), ember_sets_out()], strays).turn == :russet
+  expect duel_after([slate_sets_out()], strays).choices() == [slate_sets_out()]
+}
+
+test "making the last undo doesn't save the side that's behind" {
+  var duel =
+    duel_after([slate_sets_out()], [:hazel, :bracken, :clove, :rime, :mist, :birch, :pearl])
+  expect duel.outcome() is none
+  expect duel.undo(slate_sets_out())
+  expect duel.outcome() == :ahead(:russet)
+}
+
 test "when the tracks run out, the side with more animals home is ahead" {
   var duel =
     duel_after([slate_sets_out()], [:conker, :hazel, :bracken, :clove, :mist, :birch, :pearl])
