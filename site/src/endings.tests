@@ -1,11 +1,11 @@
 // Whole matches, and the replays that follow them.
-import json
-import random
 import test_tabs { BrowserTab, css, wait }
 import ./night/snowfield
 import ./rules/duel { Duel }
 import ./views/words
-import ./visitor { Ink, begin_match, ink_at, open_game, settle, status, story }
+import ./visitor {
+  Ink, begin_match, ink_at, open_game, random_match, resume, settle, status, story,
+}
 
 with test_tabs
 
@@ -39,33 +39,6 @@ fn scripted_match() -> Duel {
   }
 
   played
-}
-
-// Plays the first field at random, again and again, until a match reaches what's wanted.
-fn random_match(is_wanted: fn(Duel) -> Bool) -> Duel {
-  opening = snowfield.opening(1)
-  var rng = random.new(1), played = Duel(opening)
-  while not is_wanted(played) {
-    if rng.choice(played.choices()) is some(move) {
-      expect played.undo(move)
-    } else {
-      played = Duel(opening)
-    }
-  }
-
-  played
-}
-
-fn resume(played: Duel) -> BrowserTab {
-  tab = open_game()
-  tab.store(
-    :local,
-    "match",
-    `{"setup":{"field":1,"rival":null},"undone":` + json.encode(played.undone) + "}",
-  )
-  tab.reload()
-  settle()
-  tab
 }
 
 test "a match is played to a win, and only then can its history be seen" {

@@ -1,5 +1,10 @@
 // Helpers for using the page as a person would. Spots are given by column and row from the middle.
+import json
+import random
 import test_tabs { BrowserTab, TestColor, css, open_blank_tab, wait }
+import ./night/snowfield
+import ./rules/duel { Duel }
+import ./search/opponent { Skill }
 
 pub fn board() -> Text { css("#board") }
 
@@ -72,4 +77,33 @@ pub fn begin_match(tab: BrowserTab, rival: Str, field: Int) {
   tab.type(css("#field"), "{field}")
   tab.click("Begin")
   settle()
+}
+
+// Plays the first field at random, again and again, until a match reaches what's wanted.
+pub fn random_match(is_wanted: fn(Duel) -> Bool) -> Duel {
+  opening = snowfield.opening(1)
+  var rng = random.new(1), played = Duel(opening)
+  while not is_wanted(played) {
+    if rng.choice(played.choices()) is some(move) {
+      expect played.undo(move)
+    } else {
+      played = Duel(opening)
+    }
+  }
+
+  played
+}
+
+// Opens the page on a saved match of the first field.
+pub fn resume(played: Duel, rival: Skill? = none) -> BrowserTab {
+  tab = open_game()
+  name = if rival is some(skill) { "\"{skill.name}\"" } else { "null" }
+  tab.store(
+    :local,
+    "match",
+    `{"setup":{"field":1,"rival":` + name + `},"undone":` + json.encode(played.undone) + "}",
+  )
+  tab.reload()
+  settle()
+  tab
 }

@@ -23,6 +23,18 @@ const caught_cost = 5
 const winning_score = 10_000
 const beyond_any_score = 2 * winning_score
 
+// The computer's undo as Silver, with all that it was worked out from. No other module can make
+// one.
+pub type Reply { pub readonly scene: Scene, pub readonly skill: Skill, pub readonly move: Move }
+  claim choose(@scene, :silver, @skill.turns_ahead) == @move
+
+pub fn reply(scene: Scene, skill: Skill) -> Reply? {
+  claim (result is none) == not has_an_undo(scene, :silver)
+  claim if result is some(made) { made.scene == scene and made.skill == skill }
+
+  Reply { scene, skill, move: try choose(scene, :silver, skill.turns_ahead) }
+}
+
 pub fn choose(scene: Scene, side: Side, turns_ahead: Int) -> Move? uses nothing {
   claim if result is some(move) { move.animal.side == side and can_undo(scene, move) }
   claim (result is none) == not has_an_undo(scene, side)

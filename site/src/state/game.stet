@@ -7,6 +7,7 @@ import ../picture/poses { Motion }
 import ../rules/duel { Duel, Outcome }
 import ../rules/scene { Move }
 import ../search/opponent { Skill }
+import ./contest { Contest }
 import ./sounds
 import ./timing
 
@@ -23,56 +24,55 @@ live saved = storage.slot("match", SavedMatch {})
 pub var setup = Setup {}
 
 // This is none while a field is being made.
-pub var duel: Duel? = none
+var contest: Contest? = none
+pub live duel: Duel? = @contest?.duel
 
 // An undo takes effect at once, and the match then waits while it's shown.
 pub var rewinding: Motion? = none
 
 // This is the match, except while an undo is being shown.
-live at_rest: Duel? = if @rewinding is none { @duel } else { none }
+live at_rest: Contest? = if @rewinding is none { @contest } else { none }
 
-pub live outcome: Outcome? = @at_rest?.outcome()
+pub live outcome: Outcome? = @at_rest?.duel.outcome()
 
-pub live is_computers_turn =
-  @setup.rival is not none and @at_rest?.turn == :silver and @outcome is none
+pub live is_computers_turn = @at_rest?.is_computers_turn() == true and @outcome is none
 
 // The undos that a person may make now.
-pub live choices: List<Move> = if @at_rest is some(duel) and not @is_computers_turn {
-  duel.choices()
+pub live choices: List<Move> = if @at_rest is some(contest) and not @is_computers_turn {
+  contest.duel.choices()
 } else {
   []
 }
 
-task resume { start(@saved.value.setup, undone: @saved.value.undone) }
+task resume { open(@saved.value.setup, @saved.value.undone) }
 
-pub action start(chosen: Setup, undone: List<Move> = []) {
+pub fn start(chosen: Setup) { open(chosen, []) }
+
+// This is private, so that code which has seen the true story can't pass it off as saved undos.
+action open(chosen: Setup, undone: List<Move>) {
   restart if running
 
   @setup = chosen
-  @duel = none
+  @contest = none
   @rewinding = none
   @saved.set(SavedMatch { setup: chosen, undone })
 
   field = chosen.field
   opening = await worker.run(() => snowfield.opening(field)) else snowfield.opening(field)
-  var resumed = Duel(opening)
-  for move in reverse undone {
-    if not resumed.undo(move) { break }
-  }
-
-  @duel = resumed
+  @contest = Contest.resume(opening, chosen.rival, undone)
 }
 
 pub fn undo(move: Move) {
   sounds.wake()
-  if @choices.has(move) { apply(move) }
+  if @choices.has(move) and edit @contest is some(contest) and contest.undo_by_hand(move) {
+    show_and_save()
+  }
 }
 
-fn apply(move: Move) {
-  if edit @duel is some(duel) and duel.undo(move) {
-    @rewinding = Motion { move, progress: 1.0 }
-    @saved.set(SavedMatch { setup: @setup, undone: duel.undone })
-  }
+fn show_and_save() {
+  undone = copy @contest?.duel.undone else return
+  @rewinding = Motion { move: undone[0], progress: 1.0 }
+  @saved.set(SavedMatch { setup: @setup, undone })
 }
 
 task show_undo {
@@ -90,12 +90,12 @@ task play_for_the_computer {
   // A pause lets the last undo sink in.
   await sleep(500ms)
 
-  // The worker is sent the scene and how far to look. It isn't even told the field's number.
+  // The worker is sent the scene and the skill. It isn't even told the field's number.
   scene = @duel?.scene else return
-  turns_ahead = @setup.rival?.turns_ahead else return
-  choice = await worker.run(() => opponent.choose(scene, :silver, turns_ahead))
-    else opponent.choose(scene, :silver, turns_ahead)
-  apply(choice else panic("the side whose turn it is has an undo"))
+  skill = @setup.rival else return
+  found = await worker.run(() => opponent.reply(scene, skill)) else opponent.reply(scene, skill)
+  reply = found else panic("the side whose turn it is has an undo")
+  if edit @contest is some(contest) and contest.accept(reply) { show_and_save() }
 }
 
 pub fn random_field() -> FieldNumber { 1 + Random.below(snowfield.field_count) }

@@ -1,0 +1,46 @@
+import json
+import random
+import ../night/snowfield
+
+// The first field, once Russet has made an undo.
+fn silver_to_move(rival: Skill?) -> Contest {
+  var contest = Contest.resume(snowfield.opening(1), rival, [])
+  expect contest.undo_by_hand(contest.duel.choices()[0])
+  contest
+}
+
+fn reply_to(scene: Scene, skill: Skill) -> Reply {
+  opponent.reply(scene, skill) else panic("Silver has an undo")
+}
+
+test "a person moves for Silver only when no computer does" {
+  rival = each(none, some(Skill.cub))
+  var contest = silver_to_move(rival)
+  expect contest.undo_by_hand(contest.duel.choices()[0]) == (rival is none)
+}
+
+test "a reply is only good for its own scene and skill, and only once" {
+  var contest = silver_to_move(:cub)
+  expect not contest.accept(reply_to(contest.duel.opening, :cub))
+  expect not contest.accept(reply_to(contest.duel.scene, :tracker))
+
+  reply = reply_to(contest.duel.scene, :cub)
+  expect contest.accept(reply)
+  expect not contest.accept(reply)
+}
+
+test "a match that's saved at any point resumes just as it was" {
+  number = each(1, 2, 3)
+  var played = Duel(snowfield.opening(number)), rng = random.new(number)
+  while rng.choice(played.choices()) is some(move) {
+    expect played.undo(move)
+    saved = json.decode<List<Move>>(json.encode(played.undone))
+    expect Contest.resume(played.opening, :cub, saved).duel == played
+  }
+}
+
+test "saved undos are dropped from the first that breaks the rules" {
+  played = silver_to_move(none).duel
+  (first, second) = (played.undone[0], played.choices()[0])
+  expect Contest.resume(played.opening, none, [second, first, first]).duel == played
+}
