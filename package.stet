@@ -9,4 +9,13 @@ limits site
   only site/src/night/, site/src/state/ may use site/src/night/
   only site/src/state/, site/src/views/, site/src/app may use site/src/state/, site/src/views/
 
+  // It's kept from the state that runs the match too, which gets just the opening scene. Only the
+  // replay may ask for a history, and only views may read the replay.
+  only site/src/night/, site/src/state/replaying may use site/src/night/ except site/src/night/snowfield.opening
+  only site/src/views/, site/src/app may use site/src/state/replaying.stet, site/src/views/, site/src/app.stet
+
+  // Saved undos aren't compared with the computer's choices, so code that can see a history mustn't
+  // write them.
+  only site/src/state/game, site/src/state/sounds may use Storage
+
 ui site/
