@@ -1,4 +1,5 @@
 import ../rules/sketches { pounce, spot, walk }
+import ../search/forecast { forecasts }
 
 test "a route is told backward" {
   expect route(walk(:ember, spot(0, 0), [:east])) == "Back west"
@@ -23,6 +24,20 @@ test "each of a pounce's twelve directions has its own name" {
   }
 
   expect names.size == 12
+}
+
+test "each kind of count has its own words" {
+  trail = walk(:ember, spot(4, 0), [:west, :west, :west])
+  var sketch = sketches.standing([(:ember, spot(1, 0)), (:slate, spot(2, 0))])
+  sketch.set_prints(trail.prints, true)
+  sketch.put(:mist, spot(0, 0), is_caught: true)
+  expect [Animal.ember, :slate, :mist, :hazel].map(animal => standing(sketch, animal))
+    == ["1 to go", "cut off", "caught", "home"]
+
+  moves = [trail, walk(:ember, spot(3, 0), [:west, :west]), walk(:slate, spot(3, 0), [:west])]
+  offers = forecasts(sketch, moves)
+  expect offers.map(outlook) == ["home", "1 to go", "dead end"]
+  expect offers[2].setbacks.map(setback) == ["Cuts off Ember."]
 }
 
 expect sentence(walk(:conker, spot(0, 0), [:east])) == "Conker wove 1 stride."

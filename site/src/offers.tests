@@ -1,0 +1,68 @@
+// The proofs stop at a match's choices and their forecasts. These follow them on to the page.
+import random
+import test_tabs { css }
+import ./night/snowfield
+import ./picture/layout
+import ./picture/targets { marker_point, target_at }
+import ./rules/animals { Animal }
+import ./rules/duel { Duel }
+import ./rules/scene { Move }
+import ./search/forecast { Forecast, forecasts }
+import ./views/words
+import ./visitor { random_match, resume }
+
+fn choices_of(played: Duel, animal: Animal) -> List<Move> {
+  played.choices().filter(move => move.animal == animal)
+}
+
+test "every choice has its own words, and a marker that can be clicked" {
+  number = each(1, 39, 274, 9999)
+  opening = snowfield.opening(number)
+  var rng = random.new(number)
+  for _ in 0..10 {
+    var played = Duel(opening)
+    while rng.choice(played.choices()) is some(next) {
+      moves = choices_of(played, next.animal)
+      expect Set.of(moves.map(words.route)).size == moves.size
+      for move in moves {
+        at = marker_point(moves, move)
+        expect 0.0 < at.x < layout.width and 0.0 < at.y < layout.height
+        expect target_at(at, played.scene, moves) == :undo(move)
+      }
+
+      expect played.undo(next)
+    }
+  }
+}
+
+test "the page offers every choice, even when there are more than the nine keys" with test_tabs {
+  set_time_limit(120s)
+  played = random_match(it => Animal.all.any(animal => choices_of(it, animal).size > 9))
+  tab = resume(played)
+  for animal in Animal.all {
+    tab.click(words.full_name(animal))
+    expect tab.texts(css(".route")).sorted() == choices_of(played, animal).map(words.route).sorted()
+  }
+}
+
+// An undo that hinders several animals, and cuts off the first of them.
+fn cutting_offer(played: Duel) -> Forecast? {
+  forecasts(played.scene, played.choices())
+    .first_where(offer => offer.setbacks.size > 1 and offer.setbacks[0].delay is none)
+}
+
+test "the page warns of every setback, and a cut-off animal is then shown as one" with test_tabs {
+  set_time_limit(120s)
+  played = random_match(it => cutting_offer(it) is not none)
+  offer = cutting_offer(played) else panic("the match was chosen to have one")
+  standing = css("#standing-{offer.setbacks[0].animal.name}")
+  route = css(".route", text: words.route(offer.move))
+
+  tab = resume(played)
+  expect tab.has_text(standing, "to go")
+  tab.click(words.full_name(offer.move.animal))
+  tab.hover(route)
+  expect tab.texts(css(".previewed .setback")) == offer.setbacks.map(words.setback)
+  tab.click(route)
+  expect tab.texts(standing) == ["cut off"]
+}
