@@ -8,6 +8,8 @@ pub spec fn has_an_undo(scene: Scene, side: Side) -> Bool {
   any move: Move { move.animal.side == side and can_undo(scene, move) }
 }
 
+spec fn has_no_repeat(moves: [Move]) -> Bool { moves.all_distinct(move => move) }
+
 pub fn undos(scene: Scene, side: Side) -> List<Move> {
   claim every move in result { move.animal.side == side and can_undo(scene, move) }
   claim every move: Move {
@@ -15,13 +17,30 @@ pub fn undos(scene: Scene, side: Side) -> List<Move> {
   }
 
   claim result.is_empty() == not has_an_undo(scene, side)
+  claim has_no_repeat(result)
 
-  found = side.animals().flat_map(animal => undos_of(scene, animal))
+  var found = List<Move>()
+  for at, animal in Animal.all {
+    invariant has_no_repeat(found)
+    invariant every move in found {
+      Int(move.animal) < at and move.animal.side == side and can_undo(scene, move)
+    }
+
+    invariant every move: Move {
+      if Int(move.animal) < at and move.animal.side == side and can_undo(scene, move) {
+        found.has(move)
+      }
+    }
+
+    if animal.side == side { found.append(undos_of(scene, animal)) }
+  }
+
   prove if found.first() is some(move) { move.animal.side == side and can_undo(scene, move) }
   found
 }
 
 pub fn undos_of(scene: Scene, animal: Animal) -> List<Move> {
+  claim has_no_repeat(result)
   claim every move in result { move.animal == animal and can_undo(scene, move) }
   claim every move: Move {
     if move.animal == animal and can_undo(scene, move) { result.has(move) }
@@ -33,6 +52,7 @@ pub fn undos_of(scene: Scene, animal: Animal) -> List<Move> {
 // The moves by which the marks on the snow could have brought an animal to a spot, whoever may be
 // in the way.
 pub fn arrivals(scene: Scene, animal: Animal, to: Spot) -> List<Move> {
+  claim has_no_repeat(result)
   claim every move in result { move.animal == animal }
   claim every move: Move {
     if move.animal == animal and move.to == to and can_undo(scene, move) { result.has(move) }
@@ -47,6 +67,7 @@ pub fn arrivals(scene: Scene, animal: Animal, to: Spot) -> List<Move> {
 
   if not animal.hunts(victim) { return found }
   for from in 0..grid.spot_count {
+    invariant has_no_repeat(found) and every move in found { move.from < from }
     invariant every spot: Spot {
       if spot < from and grid.distance(spot, to) == pounce_length {
         found.has(Move { animal, from: spot, to, victim })
@@ -95,9 +116,24 @@ proof fn a_walk_grows_by_one_print(scene: Scene, move: Move, walk: Move) {
   grid.a_print_is_found_from_its_end(print_before(move, walk), walk.from)
 }
 
+// Unlike `ends_with`, this looks only at the prints.
+spec fn has_tail(move: Move, walk: Move) -> Bool {
+  extra = move.prints.size - walk.prints.size
+  extra > 0 and move.prints[extra..] == walk.prints
+}
+
+proof fn a_tail_has_a_shorter_one(move: Move, longer: Move, walk: Move, print: Print) {
+  require longer.prints == [print] + walk.prints
+  require move == longer or has_tail(move, longer)
+  claim has_tail(move, walk) and print_before(move, walk) == print
+}
+
 // Adds each walk that begins earlier than this one, and ends in the same way.
 fn add_longer_walks(scene: Scene, walk: Move, edit found: List<Move>) {
   proved require every move in found { move.animal == walk.animal }
+  proved require has_no_repeat(found) and every move in found { not has_tail(move, walk) }
+  claim has_no_repeat(found)
+  claim every move in found { (old found).has(move) or has_tail(move, walk) }
   claim every move in found { move.animal == walk.animal }
   claim every move in old found { found.has(move) }
   claim every move: Move {
@@ -106,6 +142,15 @@ fn add_longer_walks(scene: Scene, walk: Move, edit found: List<Move>) {
 
   species = walk.animal.species
   for tried, heading in Heading.all {
+    invariant has_no_repeat(found)
+    invariant every move in found {
+      if has_tail(move, walk) {
+        Int(print_before(move, walk).heading) < tried
+      } else {
+        (old found).has(move)
+      }
+    }
+
     invariant every move: Move {
       if can_undo(scene, move)
           and ends_with(move, walk)
@@ -127,6 +172,14 @@ fn add_longer_walks(scene: Scene, walk: Move, edit found: List<Move>) {
     }
 
     longer = Move { ..walk, from: print.from, prints: [print] + copy walk.prints }
+    prove every move: Move {
+      if move == longer or has_tail(move, longer) {
+        has_tail(move, walk) and print_before(move, walk) == print
+      }
+    } by {
+      a_tail_has_a_shorter_one(move, longer, walk, print)
+    }
+
     if longer.prints.size >= species.fewest_strides { found.push(longer) }
     if longer.prints.size < species.most_strides { add_longer_walks(scene, longer, edit found) }
   }
