@@ -140,6 +140,8 @@ fn add_longer_walks(scene: Scene, walk: Move, edit found: List<Move>) {
     if can_undo(scene, move) and ends_with(move, walk) { found.has(move) }
   }
 
+  decreases max(0, walk.animal.species.most_strides - walk.prints.size)
+
   species = walk.animal.species
   for tried, heading in Heading.all {
     invariant has_no_repeat(found)

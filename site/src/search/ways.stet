@@ -5,6 +5,7 @@ import ../rules/grid { Print, Spot }
 import ../rules/readings { undos_of }
 import ../rules/scene { Move, Place, Scene }
 
+part proofs/ending
 part proofs/ways
 
 // Whether an animal could make these undos one after another, and would then be home. Everyone else
@@ -24,11 +25,16 @@ pub fn way_home(scene: Scene, animal: Animal) -> List<Move>? {
     if leads_home(scene, animal, other) { result is some(way) and way.size <= other.size }
   }
 
+  claim terminates
+
   // There are too many pasts to keep track of every print in each, and few prints are ever wanted
   // twice. So a print is only treated as scarce once some way has tried to use it twice.
   start = left_alone(scene, animal)
   var scarce = List<Print>()
   loop {
+    invariant scarce.all_distinct(print => print.index()) and scarce.size <= grid.print_count
+    decreases grid.print_count - scarce.size
+
     prove every other: List<Move> {
       if leads_home(scene, animal, other) { loosely_leads_home(start, animal, scarce, other) }
     } by {
@@ -38,7 +44,9 @@ pub fn way_home(scene: Scene, animal: Animal) -> List<Move>? {
     way = try shortest_loose_way(start, animal, scarce)
     proof a_loose_way_uses_what_is_there(start, animal, scarce, way)
     proof a_loose_way_without_reuse_is_real(start, scene, animal, scarce, way)
+    proof a_scarce_print_is_never_reused(start, animal, scarce, way)
     scarce.push(reused_print(way) else return way)
+    proof pigeonhole_in_range(scarce, print => print.index(), 0, grid.print_count)
   }
 }
 
@@ -93,13 +101,18 @@ fn shortest_loose_way(start: Scene, animal: Animal, scarce: [Print]) -> List<Mov
     }
   }
 
+  claim terminates
+
   var pasts: List<Past> = [Past { scene: start, spot: start.place(animal).spot }], searched = 0
   while searched < pasts.size {
     // Each past has a loose way to it, the nearest come first, and no undo has been passed over.
     invariant are_reached(pasts, start, animal, scarce)
       and are_in_order(pasts, searched)
       and are_searched(pasts, searched, animal, scarce)
+    invariant are_different(pasts)
+    decreases most_pasts() - searched
 
+    proof different_pasts_run_out(pasts)
     proof no_way_has_been_missed(pasts, searched, start, animal, scarce)
 
     past = copy pasts[searched]
