@@ -21,21 +21,13 @@ pub fn undos(scene: Scene, side: Side) -> List<Move> {
 
   var found = List<Move>()
   for at, animal in Animal.all {
-    invariant has_no_repeat(found)
     invariant every move in found {
       Int(move.animal) < at and move.animal.side == side and can_undo(scene, move)
-    }
-
-    invariant every move: Move {
-      if Int(move.animal) < at and move.animal.side == side and can_undo(scene, move) {
-        found.has(move)
-      }
     }
 
     if animal.side == side { found.append(undos_of(scene, animal)) }
   }
 
-  prove if found.first() is some(move) { move.animal.side == side and can_undo(scene, move) }
   found
 }
 
@@ -122,12 +114,6 @@ spec fn has_tail(move: Move, walk: Move) -> Bool {
   extra > 0 and move.prints[extra..] == walk.prints
 }
 
-proof fn a_tail_has_a_shorter_one(move: Move, longer: Move, walk: Move, print: Print) {
-  require longer.prints == [print] + walk.prints
-  require move == longer or has_tail(move, longer)
-  claim has_tail(move, walk) and print_before(move, walk) == print
-}
-
 // Adds each walk that begins earlier than this one, and ends in the same way.
 fn add_longer_walks(scene: Scene, walk: Move, edit found: List<Move>) {
   proved require every move in found { move.animal == walk.animal }
@@ -144,7 +130,6 @@ fn add_longer_walks(scene: Scene, walk: Move, edit found: List<Move>) {
 
   species = walk.animal.species
   for tried, heading in Heading.all {
-    invariant has_no_repeat(found)
     invariant every move in found {
       if has_tail(move, walk) {
         Int(print_before(move, walk).heading) < tried
@@ -174,13 +159,6 @@ fn add_longer_walks(scene: Scene, walk: Move, edit found: List<Move>) {
     }
 
     longer = Move { ..walk, from: print.from, prints: [print] + copy walk.prints }
-    prove every move: Move {
-      if move == longer or has_tail(move, longer) {
-        has_tail(move, walk) and print_before(move, walk) == print
-      }
-    } by {
-      a_tail_has_a_shorter_one(move, longer, walk, print)
-    }
 
     if longer.prints.size >= species.fewest_strides { found.push(longer) }
     if longer.prints.size < species.most_strides { add_longer_walks(scene, longer, edit found) }

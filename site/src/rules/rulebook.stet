@@ -68,8 +68,6 @@ spec fn is_any_den(spot: Spot) -> Bool { is_den_of(:russet, spot) or is_den_of(:
 
 pub proof fn an_animal_is_home_in_its_own_dens(scene: Scene, animal: Animal) {
   claim scene.is_home(animal) == is_den_of(animal.side, scene.place(animal).spot)
-
-  the_dens_are_on_the_corners(animal.side, scene.place(animal).spot)
 }
 
 spec fn team(side: Side) -> [Animal] {
@@ -217,9 +215,6 @@ proof fn what_blocks_a_spot(scene: Scene, mover: Animal, spot: Spot) {
   claim animals.is_den(spot) == is_any_den(spot)
   claim scene.is_clear(mover, spot) == is_open(scene, mover, spot)
   claim scene.has_room(mover, spot) == may_step_back_to(scene, mover, spot)
-
-  the_dens_are_on_the_corners(:russet, spot)
-  the_dens_are_on_the_corners(:silver, spot)
 }
 
 proof fn what_blocks_a_pounce(scene: Scene, move: Move, victim: Animal) {
@@ -228,7 +223,6 @@ proof fn what_blocks_a_pounce(scene: Scene, move: Move, victim: Animal) {
 
   a_pounce_covers_two_spots(move.from, move.to)
   what_blocks_a_spot(scene, move.animal, move.from)
-  what_blocks_a_spot(scene, move.animal, move.to)
 }
 
 proof fn what_blocks_a_walk(scene: Scene, move: Move) {

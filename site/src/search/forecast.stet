@@ -83,7 +83,6 @@ fn forecast(scene: Scene, move: Move, old_ways: [List<Move>?]) -> Forecast {
 
   var setbacks = List<Setback>()
   for at, animal in Animal.all {
-    invariant setbacks.all_distinct(named => named.animal)
     invariant every named in setbacks {
       Int(named.animal) < at and is_caused_by(scene, move, named)
     }

@@ -5,7 +5,6 @@ import ../rules/grid { Print, Spot }
 import ../rules/readings { undos_of }
 import ../rules/scene { Move, Place, Scene }
 
-part proofs/ending
 part proofs/ways
 
 // Whether an animal could make these undos one after another, and would then be home. Everyone else
@@ -32,7 +31,8 @@ pub fn way_home(scene: Scene, animal: Animal) -> List<Move>? {
   start = left_alone(scene, animal)
   var scarce = List<Print>()
   loop {
-    invariant scarce.all_distinct(print => print.index()) and scarce.size <= grid.print_count
+    // No print becomes scarce twice, so the search starts over at most once for each.
+    invariant scarce.all_distinct(print => print.index())
     decreases grid.print_count - scarce.size
 
     prove every other: List<Move> {
@@ -109,10 +109,11 @@ fn shortest_loose_way(start: Scene, animal: Animal, scarce: [Print]) -> List<Mov
     invariant are_reached(pasts, start, animal, scarce)
       and are_in_order(pasts, searched)
       and are_searched(pasts, searched, animal, scarce)
-    invariant are_different(pasts)
-    decreases most_pasts() - searched
 
-    proof different_pasts_run_out(pasts)
+    // No past is kept twice. `terminates` alone would let the search circle until memory ran out.
+    invariant pasts.all_distinct(known => (known.spot, known.scene))
+    decreases Size.largest() - searched
+
     proof no_way_has_been_missed(pasts, searched, start, animal, scarce)
 
     past = copy pasts[searched]

@@ -69,14 +69,19 @@ proof fn a_loose_way_uses_what_is_there(
   }
 }
 
-proof fn later_prints_remain(scene: Scene, way: [Move]) {
-  require way.size > 0 and reused_print(way) is none
-  require every move in way {
-    every print in move.prints { scene.has(print) }
-  }
+proof fn a_scarce_print_is_never_reused(
+  scene: Scene,
+  animal: Animal,
+  scarce: [Print],
+  way: [Move],
+) {
+  require loosely_leads_home(scene, animal, scarce, way)
+  claim if reused_print(way) is some(print) { not scarce.has(print) }
 
-  claim every move in way[1..] {
-    every print in move.prints { before(scene, way[0]).has(print) }
+  if way.first() is some(first) {
+    earlier = loosely_before(scene, first, scarce)
+    a_loose_way_uses_what_is_there(earlier, animal, scarce, way[1..])
+    a_scarce_print_is_never_reused(earlier, animal, scarce, way[1..])
   }
 }
 
@@ -96,7 +101,6 @@ proof fn a_loose_way_without_reuse_is_real(
 
   if reused_print(way) is none and way.first() is some(first) {
     lonely = left_alone(real, animal)
-    later_prints_remain(lonely, way)
     a_loose_undo_covers_a_real_one(loose, real, first, scarce)
     earlier = loosely_before(loose, first, scarce)
     a_loose_way_without_reuse_is_real(earlier, before(lonely, first), animal, scarce, way[1..])
