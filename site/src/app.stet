@@ -1,4 +1,5 @@
 import icons { Icon }
+import ./state/contest { Contest }
 import ./state/game
 import ./state/keys
 import ./state/replaying
@@ -8,6 +9,9 @@ import ./views/field { Field }
 import ./views/help { Help }
 import ./views/new_match { NewMatch }
 import ./views/panel { Panel }
+
+// No handler can get round a contest's rules by making another with the undos that it wants.
+claim never uses Contest.resume except [game.open]
 
 view Page() {
   var is_setting_up = false

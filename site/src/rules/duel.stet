@@ -133,6 +133,7 @@ pub fn Duel.undo(edit self, move: Move) -> Bool {
 
 pub fn Duel.story(self) -> Story {
   claim leads_to(result.start, result.moves, @opening)
+  claim result.start == @scene and result.moves == @undone
 
   Story { start: @scene, moves: @undone }
 }
