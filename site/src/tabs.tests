@@ -1,6 +1,13 @@
 // A browser keeps one match, however many tabs are open on it.
-import test_tabs
-import ./visitor { begin_match, open_game, settle, story, undo }
+import random
+import test_tabs { BrowserTab, becomes_true, css, wait }
+import ./night/snowfield
+import ./rules/duel { Duel }
+import ./search/opponent
+import ./views/words
+import ./visitor {
+  begin_match, open_game, random_match, resume, saved_text, settle, status, story, undo,
+}
 
 with test_tabs
 
@@ -17,4 +24,66 @@ test "a tab that was left open doesn't save over the undos that another has made
   settle()
   expect story(playing)
     == ["Conker wove 1 stride.", "Slate pounced on Bracken.", "Ember trotted 3 strides."]
+}
+
+fn shows(tab: BrowserTab, played: Duel) -> Bool {
+  becomes_true(5s, () => {
+    status(tab).contains("turn.") and story(tab) == played.undone.map(words.sentence)
+  })
+}
+
+test "whichever tab is used, they all show the one match, and it's the one that's saved" {
+  set_time_limit(240s)
+  rival = each(none, some(opponent.Skill.cub))
+  var played = Duel(snowfield.opening(1)), field = 1, rng = random.new(1)
+  tabs = [resume(played, rival), open_game()]
+  for tab in tabs { tab.set_frame_rate(1) }
+
+  var steps: List<Text> = ["undo", "undo", "undo", "undo", "reload", "new match"]
+  rng.shuffle(edit steps)
+  for step in steps {
+    tab = tabs[rng.below(2)]
+    match step {
+      "reload" => tab.reload()
+      "new match" => {
+        field += 1
+        begin_match(tab, rival?.name else "friend", field)
+        played = Duel(snowfield.opening(field))
+      }
+      else => {
+        move = rng.choice(played.choices()) else panic("no match is this short")
+        tab.click(words.full_name(move.animal))
+        tab.click(css(".route", text: words.route(move)))
+        expect played.undo(move)
+        if rival is some(skill) and opponent.reply(played.scene, skill) is some(reply) {
+          expect played.undo(reply.move)
+        }
+      }
+    }
+
+    expect tabs.all(other => shows(other, played))
+    expect tab.stored(:local, "match") == saved_text(played, rival, field)
+  }
+}
+
+test "a tab that missed a save takes up that match, in place of its own next undo" {
+  set_time_limit(120s)
+  (rival, undone) = each((none, 0), (some(opponent.Skill.cub), 1))
+  tab = resume(random_match(it => it.undone.size == undone), rival)
+  newer = random_match(it => it.undone.size == 4 and it.turn == :russet)
+  tab.store(:local, "match", saved_text(newer, rival), is_heard: false)
+  if rival is none { undo(tab, "Ember the fox", "Back west") }
+
+  expect shows(tab, newer)
+  expect tab.stored(:local, "match") == saved_text(newer, rival)
+}
+
+test "a match goes on when it can't be saved" {
+  set_time_limit(120s)
+  tab = open_game()
+  tab.set_storage_full(true)
+  begin_match(tab, "friend", 1)
+  undo(tab, "Ember the fox", "Back west, 3 strides")
+  undo(tab, "Slate the fox", "Leap south-east")
+  expect story(tab) == ["Slate pounced on Bracken.", "Ember trotted 3 strides."]
 }

@@ -94,15 +94,15 @@ pub fn random_match(is_wanted: fn(Duel) -> Bool) -> Duel {
   played
 }
 
+pub fn saved_text(played: Duel, rival: Skill?, field: Int = 1) -> Text {
+  name = if rival is some(skill) { "\"{skill.name}\"" } else { "null" }
+  `{"setup":{"field":` + "{field}" + `,"rival":` + name + `},"undone":` + json.encode(played.undone) + "}"
+}
+
 // Opens the page on a saved match of the first field.
 pub fn resume(played: Duel, rival: Skill? = none) -> BrowserTab {
   tab = open_game()
-  name = if rival is some(skill) { "\"{skill.name}\"" } else { "null" }
-  tab.store(
-    :local,
-    "match",
-    `{"setup":{"field":1,"rival":` + name + `},"undone":` + json.encode(played.undone) + "}",
-  )
+  tab.store(:local, "match", saved_text(played, rival))
   tab.reload()
   settle()
   tab
