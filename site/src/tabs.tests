@@ -11,11 +11,19 @@ import ./visitor {
 
 with test_tabs
 
+// Drawing frames takes most of a test's time.
+fn calm(tab: BrowserTab) {
+  tab.set_reduced_motion(true)
+  tab.set_frame_rate(1)
+}
+
 test "a tab that was left open doesn't save over the undos that another has made" {
   set_time_limit(120s)
   playing = open_game()
   begin_match(playing, "friend", 1)
   left_open = open_game()
+  for tab in [playing, left_open] { calm(tab) }
+
   undo(playing, "Ember the fox", "Back west, 3 strides")
   undo(playing, "Slate the fox", "Leap south-east")
   undo(left_open, "Conker the stoat", "Back east")
@@ -37,7 +45,7 @@ test "whichever tab is used, they all show the one match, and it's the one that'
   rival = each(none, some(opponent.Skill.cub))
   var played = Duel(snowfield.opening(1)), field = 1, rng = random.new(1)
   tabs = [resume(played, rival), open_game()]
-  for tab in tabs { tab.set_frame_rate(1) }
+  for tab in tabs { calm(tab) }
 
   var steps: List<Text> = ["undo", "undo", "undo", "undo", "reload", "new match"]
   rng.shuffle(edit steps)
@@ -76,6 +84,21 @@ test "a tab that missed a save takes up that match, in place of its own next und
 
   expect shows(tab, newer)
   expect tab.stored(:local, "match") == saved_text(newer, rival)
+}
+
+test "a hidden tab leaves the computer's turn alone, and catches up when it's shown" {
+  set_time_limit(120s)
+  tab = open_game()
+  calm(tab)
+  tab.hide()
+  var played = random_match(it => it.undone.size == 1)
+  tab.store(:local, "match", saved_text(played, :cub))
+  wait(3s)
+  expect tab.stored(:local, "match") == saved_text(played, :cub)
+
+  tab.show()
+  expect played.undo(opponent.reply(played.scene, :cub)?.move else panic("Silver has an undo"))
+  expect shows(tab, played)
 }
 
 test "a match goes on when it can't be saved" {

@@ -19,7 +19,8 @@ Setup is Json
 data SavedMatch { setup: Setup = Setup {}, undone: List<Move> = [] }
 SavedMatch is Json
 
-live saved = storage.slot("match", SavedMatch {})
+// A browser has one match, and each tab takes up what another saves.
+live saved = storage.slot("match", SavedMatch {}, on.outside_change: open())
 
 pub var setup = Setup {}
 
@@ -44,22 +45,27 @@ pub live choices: List<Move> = if @at_rest is some(contest) and not @is_computer
   []
 }
 
-task resume { open(@saved.value.setup, @saved.value.undone) }
+task resume { open() }
 
-pub fn start(chosen: Setup) { open(chosen, []) }
+pub fn start(chosen: Setup) {
+  @saved.set(SavedMatch { setup: chosen })
+  open()
+}
 
-// This is private, so that code which has seen the true story can't pass it off as saved undos.
-action open(chosen: Setup, undone: List<Move>) {
+action open() {
   restart if running
 
-  @setup = chosen
+  kept = copy @saved.value
+  @setup = kept.setup
   @contest = none
   @rewinding = none
-  @saved.set(SavedMatch { setup: chosen, undone })
 
-  field = chosen.field
+  // A hidden tab has no frames, so it waits here, and leaves the computer's turns to the one in use.
+  if not Window.is_visible() { _ = await Window.next_frame() }
+
+  field = kept.setup.field
   opening = await worker.run(() => snowfield.opening(field)) else snowfield.opening(field)
-  @contest = Contest.resume(opening, chosen.rival, undone)
+  @contest = Contest.resume(opening, kept.setup.rival, kept.undone)
 }
 
 pub fn undo(move: Move) {
@@ -72,7 +78,10 @@ pub fn undo(move: Move) {
 fn show_and_save() {
   undone = copy @contest?.duel.undone else return
   @rewinding = Motion { move: undone[0], progress: 1.0 }
-  @saved.set(SavedMatch { setup: @setup, undone })
+
+  // A tab that was frozen may not have heard of a newer match, which mustn't be lost.
+  known = copy @saved.value
+  @saved.change(it => if it == known { it.undone = copy undone })
 }
 
 task show_undo {
