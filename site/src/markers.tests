@@ -23,3 +23,14 @@ test "typing the eleventh marker's label makes that undo, and not the first" {
   type_label(tab, tab.texts(css(".previewed .marker"))[0])
   expect story(tab) == ["Conker wove 3 strides."]
 }
+
+test "each marker's label, once typed, shows that undo and makes none" {
+  set_time_limit(120s)
+  tab = with_conker_picked()
+  (labels, routes) = (tab.texts(css(".marker")), tab.texts(css(".route")))
+  expect labels.size == 20
+  for i, label in labels {
+    type_label(tab, label)
+    expect tab.texts(css(".previewed .route")) == [routes[i]]
+  }
+}
