@@ -4,8 +4,10 @@ import codec
 import parallel
 import sha256
 import /site/src/night/snowfield { FieldNumber, field_count }
+import /site/src/picture/targets { marker_labels }
 import /site/src/rules/animals { Animal, Side }
 import /site/src/rules/grid { Heading, Print }
+import /site/src/rules/readings { arrivals }
 import /site/src/rules/scene { Scene }
 import /site/src/search/ways { way_home }
 
@@ -35,9 +37,23 @@ fn is_playable(scene: Scene) -> Bool {
   })
 }
 
+// Prints only ever vanish, so no animal will have more walks than lead to some spot at dawn.
+fn has_enough_labels(scene: Scene) -> Bool {
+  unmarked = Scene { ..Scene.at_dusk(), prints: scene.prints }
+  for spot in 0..grid.spot_count {
+    for animal in Side.russet.animals() {
+      walks = arrivals(unmarked, animal, spot).count(walk => walk.from != spot)
+      if walks > marker_labels.size { return false }
+    }
+  }
+
+  true
+}
+
 fn survey(number: FieldNumber) -> Text {
   scene = snowfield.opening(number)
   if not is_playable(scene) { panic("field {number} isn't playable") }
+  if not has_enough_labels(scene) { panic("field {number} could run out of markers' labels") }
   describe(scene)
 }
 

@@ -35,7 +35,7 @@ test "every choice has its own words, and a marker that can be clicked" {
   }
 }
 
-test "the page offers every choice, even when there are more than the nine keys" with test_tabs {
+test "the page offers every choice, even when there are more than nine" with test_tabs {
   set_time_limit(120s)
   played = random_match(it => Animal.all.any(animal => choices_of(it, animal).size > 9))
   tab = resume(played)

@@ -96,7 +96,13 @@ pub fn random_match(is_wanted: fn(Duel) -> Bool) -> Duel {
 
 pub fn saved_text(played: Duel, rival: Skill?, field: Int = 1) -> Text {
   name = if rival is some(skill) { "\"{skill.name}\"" } else { "null" }
-  `{"setup":{"field":` + "{field}" + `,"rival":` + name + `},"undone":` + json.encode(played.undone) + "}"
+  `{"setup":{"field":`
+    + "{field}"
+    + `,"rival":`
+    + name
+    + `},"undone":`
+    + json.encode(played.undone)
+    + "}"
 }
 
 // Opens the page on a saved match of the first field.

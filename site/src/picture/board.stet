@@ -54,7 +54,7 @@ fn draw_markers(pen: Pen, tableau: Tableau) {
     hints.draw_marker(
       pen,
       offer,
-      i + 1,
+      targets.marker_labels[i],
       targets.marker_point(moves, offer.move),
       tableau.preview == offer,
     )

@@ -69,13 +69,13 @@ pub fn draw_ring(pen: Pen, animal: Animal, at: Point, is_picked: Bool, seconds: 
 }
 
 // An undo that leaves no way home gets a hollow, gray marker.
-pub fn draw_marker(pen: Pen, offer: Forecast, number: Int, at: Point, is_previewed: Bool) {
+pub fn draw_marker(pen: Pen, offer: Forecast, label: Str, at: Point, is_previewed: Bool) {
   radius = if is_previewed { marker_radius * 1.2 } else { marker_radius }
   color = side_color(offer.move.animal.side)
   (face, ink) = if offer.way is none { ("#eef1f9", dead_end_color) } else { (color[..], "#fff") }
   fill_oval(pen, at, radius, radius, ink)
   fill_oval(pen, at, radius - 2.0, radius - 2.0, face)
-  write(pen, "{number}", at, 23, ink)
+  write(pen, label, at, 23, ink)
 }
 
 pub fn draw_setback(pen: Pen, setback: Setback, feet: Point) {

@@ -8,6 +8,10 @@ pub const marker_radius = 20.0
 // How far off a target the pointer may be.
 const reach = 46.0
 
+// A marker's label is also its key, so it's one character. These skip the letters that pick animals
+// or look like digits. slow/census.stet checks that no field needs more.
+pub const marker_labels: List<Text> = "123456789ABCDEGJKLMNPQRTUVWXYZ".chars.map(key => "{key}")
+
 pub type Target = undo(Move) | animal(Animal)
 
 // Each undo's marker is where it would leave the animal. Those that share a spot sit side by side.

@@ -60,7 +60,7 @@ action open() {
   @contest = none
   @rewinding = none
 
-  // A hidden tab has no frames, so it waits here, and leaves the computer's turns to the one in use.
+  // A hidden tab has no frames, so it waits here and leaves the computer's turn to another.
   if not Window.is_visible() { _ = await Window.next_frame() }
 
   field = kept.setup.field

@@ -1,5 +1,6 @@
 // The keyboard's shortcuts.
 import widgets/shortcuts { Command }
+import ../picture/targets { marker_labels }
 import ../rules/animals { Species }
 import ./game
 import ./picking
@@ -13,14 +14,15 @@ pub const standing_commands: List<Command<Shortcut>> = [
   Command { id: Shortcut.let_go, label: "Let go", keys: "escape" },
 ]
 
-live commands = standing_commands + List.filled_by(min(picking.offers.size, 9), i => {
-  Command { id: Shortcut.press(i), label: "Marker {i + 1}", keys: "{i + 1}" }
+live commands = standing_commands + List.filled_by(picking.offers.size, i => {
+  label = marker_labels[i]
+  Command { id: Shortcut.press(i), label: "Marker {label}", keys: label.lower_ascii() }
 })
 
 var listener = shortcuts.Listener()
 
 pub fn hear(event: KeyEvent) {
-  // A digit that's held down mustn't count as its second press.
+  // A key that's held down mustn't count as its second press.
   if event.repeat { return }
   match @listener.press(event, @commands) else return {
     :pick(species) => pick_next(species)

@@ -33,7 +33,7 @@ pub view Help(on.close) {
         </p>
         <h3>"Keys"</h3>
         <shortcuts.Sheet commands={keys.standing_commands}/>
-        <p>"Press a marker's digit to see that undo, and again to make it."</p>
+        <p>"Press a marker's digit or letter to see that undo, and again to make it."</p>
       </section>
     </div>
     <button class="primary" on.click={on.close()}>"Back to the snow"</button>

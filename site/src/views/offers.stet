@@ -1,4 +1,5 @@
 // The animal that's been picked, with a button for each of its undos.
+import ../picture/targets { marker_labels }
 import ../rules/animals { Animal }
 import ../rules/scene { Scene }
 import ../search/forecast { Forecast }
@@ -12,7 +13,9 @@ pub view Offers(animal: Animal, scene: Scene) {
     <h2>{words.full_name(animal)}</h2>
     <p>{situation(animal, scene)}</p>
     <ol>
-      for i, offer in picking.offers key i { <li><Offer offer={offer} number={i + 1}/></li> }
+      for i, offer in picking.offers key i {
+        <li><Offer offer={offer} label={marker_labels[i]}/></li>
+      }
     </ol>
   </section>
 }
@@ -29,7 +32,7 @@ fn situation(animal: Animal, scene: Scene) -> Text {
   "Can only undo the pounce, by leaping two spots. That brings back {victim.title}."
 }
 
-view Offer(offer: Forecast, number: Int) {
+view Offer(offer: Forecast, label: Str) {
   <button
     class="plain"
     class.dead-end={offer.way is none}
@@ -39,7 +42,7 @@ view Offer(offer: Forecast, number: Int) {
     on.focus={picking.point_to(:undo(offer.move))}
     on.pointerleave={picking.point_to(none)}
   >
-    <span class="marker">"{number}"</span>
+    <span class="marker">{label}</span>
     <span class="route">{words.route(offer.move)}</span>
     <span class="outlook">{words.outlook(offer)}</span>
     for hindered in offer.setbacks key hindered.animal {

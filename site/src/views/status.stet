@@ -33,7 +33,7 @@ fn whose_turn(duel: Duel) -> Text {
 }
 
 fn next_step() -> Str {
-  if picking.preview is not none { return "Press that number to go." }
+  if picking.preview is not none { return "Press that marker to go." }
   if picking.offers.is_empty() { "Pick a ringed animal." } else { "Choose where it came from." }
 }
 
