@@ -1,3 +1,5 @@
+import ../night/snowfield
+import ../rules/readings { undos_of }
 import ../rules/sketches { spot, standing, walk }
 
 test "two readings that end on one spot each get their own marker" {
@@ -18,4 +20,12 @@ test "a hunter covers its prey, and a marker covers those in a den" {
   move = walk(:ember, spot(4, 0), [:west])
   expect target_at(point_of(spot(3, 0)), scene, []) == :animal(:ember)
   expect target_at(Point { x: 924.0, y: 438.0 }, scene, [move]) == :undo(move)
+}
+
+test "on snowfield 485, none of Conker's markers lies under another" {
+  moves = undos_of(snowfield.opening(485), :conker)
+  points = moves.map(move => marker_point(moves, move))
+  for i, point in points {
+    expect points[..i].all(other => (other - point).length() >= marker_radius)
+  }
 }
