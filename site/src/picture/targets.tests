@@ -1,4 +1,6 @@
+import math { tau }
 import ../night/snowfield
+import ../rules/grid { Heading, Spot }
 import ../rules/readings { undos_of }
 import ../rules/sketches { spot, standing, walk }
 
@@ -27,5 +29,31 @@ test "on snowfield 485, none of Conker's markers lies under another" {
   points = moves.map(move => marker_point(moves, move))
   for i, point in points {
     expect points[..i].all(other => (other - point).length() >= marker_radius)
+  }
+}
+
+// No field has more than five readings that end on one spot.
+type Crowd = Int where 0 <= it <= 7
+
+test "however markers crowd, each is whole, in view, and is what a click on it picks" (
+  middle: Spot,
+  crowds: [Crowd; 7],
+) {
+  var moves = List<Move>()
+  for i, from in [middle] + Heading.all.filter_map(heading => grid.neighbor(middle, heading)) {
+    for to in 0..crowds[i] { moves.push(Move { animal: :conker, from, to }) }
+  }
+
+  for i, move in moves {
+    (at, radius) = (marker_point(moves, move), marker_radius)
+    expect radius <= at.x <= layout.width - radius and radius <= at.y <= layout.height - radius
+    for other in moves[..i] {
+      expect (marker_point(moves, other) - at).length() > radius + marker_radius - 0.01
+    }
+
+    for sixth in 0..6 {
+      near_rim = at + Point.polar(tau * F64(sixth) / 6.0, 0.9 * radius)
+      expect target_at(near_rim, Scene.at_dusk(), moves) == :undo(move)
+    }
   }
 }
