@@ -3,7 +3,7 @@ import random
 import test_tabs { css }
 import ./night/snowfield
 import ./picture/layout
-import ./picture/targets { marker_point, target_at }
+import ./picture/targets { marker_of, target_at }
 import ./rules/animals { Animal }
 import ./rules/duel { Duel }
 import ./rules/scene { Move }
@@ -25,7 +25,7 @@ test "every choice has its own words, and a marker that can be clicked" {
       moves = choices_of(played, next.animal)
       expect Set.of(moves.map(words.route)).size == moves.size
       for move in moves {
-        at = marker_point(moves, move)
+        at = marker_of(moves, move).at
         expect 0.0 < at.x < layout.width and 0.0 < at.y < layout.height
         expect target_at(at, played.scene, moves) == :undo(move)
       }

@@ -55,7 +55,7 @@ fn draw_markers(pen: Pen, tableau: Tableau) {
       pen,
       offer,
       targets.marker_labels[i],
-      targets.marker_point(moves, offer.move),
+      targets.marker_of(moves, offer.move),
       tableau.preview == offer,
     )
   }

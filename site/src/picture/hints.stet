@@ -5,7 +5,7 @@ import ../rules/scene { Move }
 import ../search/forecast { Forecast, Setback }
 import ./brush { Pen, fill_oval, side_color, trace_oval }
 import ./layout { Point, along, point_of }
-import ./targets { marker_radius }
+import ./targets { Marker }
 import ./tracks
 
 const dead_end_color = "#66708a"
@@ -69,13 +69,14 @@ pub fn draw_ring(pen: Pen, animal: Animal, at: Point, is_picked: Bool, seconds: 
 }
 
 // An undo that leaves no way home gets a hollow, gray marker.
-pub fn draw_marker(pen: Pen, offer: Forecast, label: Str, at: Point, is_previewed: Bool) {
-  radius = if is_previewed { marker_radius * 1.2 } else { marker_radius }
+pub fn draw_marker(pen: Pen, offer: Forecast, label: Str, marker: Marker, is_previewed: Bool) {
+  at = marker.at
+  radius = if is_previewed { marker.radius * 1.2 } else { marker.radius }
   color = side_color(offer.move.animal.side)
   (face, ink) = if offer.way is none { ("#eef1f9", dead_end_color) } else { (color[..], "#fff") }
   fill_oval(pen, at, radius, radius, ink)
   fill_oval(pen, at, radius - 2.0, radius - 2.0, face)
-  write(pen, label, at, 23, ink)
+  write(pen, label, at, 1.15 * marker.radius, ink)
 }
 
 pub fn draw_setback(pen: Pen, setback: Setback, feet: Point) {
@@ -85,10 +86,10 @@ pub fn draw_setback(pen: Pen, setback: Setback, feet: Point) {
   pen.begin_path()
   pen.round_rect(at.x - width / 2.0, at.y - 15.0, width, 30, 15)
   pen.fill()
-  write(pen, words, at, 19, "#ffd98f")
+  write(pen, words, at, 19.0, "#ffd98f")
 }
 
-fn write(pen: Pen, words: Str, at: Point, size: Int, color: Str) {
+fn write(pen: Pen, words: Str, at: Point, size: F64, color: Str) {
   pen.font = "bold {size}px system-ui, sans-serif"
   pen.text_align = :center
   pen.text_baseline = :middle

@@ -26,9 +26,9 @@ test "a hunter covers its prey, and a marker covers those in a den" {
 
 test "on snowfield 485, none of Conker's markers lies under another" {
   moves = undos_of(snowfield.opening(485), :conker)
-  points = moves.map(move => marker_point(moves, move))
+  points = moves.map(move => marker_of(moves, move).at)
   for i, point in points {
-    expect points[..i].all(other => (other - point).length() >= marker_radius)
+    expect points[..i].all(other => (other - point).length() >= largest_marker)
   }
 }
 
@@ -45,10 +45,11 @@ test "however markers crowd, each is whole, in view, and is what a click on it p
   }
 
   for i, move in moves {
-    (at, radius) = (marker_point(moves, move), marker_radius)
+    Marker { at, radius } = marker_of(moves, move)
     expect radius <= at.x <= layout.width - radius and radius <= at.y <= layout.height - radius
-    for other in moves[..i] {
-      expect (marker_point(moves, other) - at).length() > radius + marker_radius - 0.01
+    expect radius >= 15.0
+    for other in moves[..i].map(earlier => marker_of(moves, earlier)) {
+      expect (other.at - at).length() > radius + other.radius - 0.01
     }
 
     for sixth in 0..6 {
