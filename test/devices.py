@@ -1,0 +1,103 @@
+#!/usr/bin/env python3
+"""Tries the built site in Chromium, with things that a page test has no step for."""
+import functools
+import http.server
+import json
+import os
+import shutil
+import subprocess
+import sys
+import tempfile
+import threading
+import time
+
+
+class Tab:
+    """A tab in a headless Chromium, which takes commands on descriptor 3 and replies on 4."""
+
+    def __init__(self, chromium, profile):
+        redirect = 'exec "$@" 3<&0 4>&1 </dev/null >/dev/null 2>&1'
+        flags = ["--headless", "--remote-debugging-pipe", f"--user-data-dir={profile}"]
+        flags += ["--disable-gpu", "--window-size=1200,800", "--force-prefers-reduced-motion"]
+        if os.environ.get("STET_NO_BROWSER_SANDBOX"):
+            flags.append("--no-sandbox")
+        self.browser = subprocess.Popen(
+            ["sh", "-c", redirect, "sh", chromium, *flags],
+            stdin=subprocess.PIPE,
+            stdout=subprocess.PIPE,
+        )
+        self.session, self.calls, self.unread = {}, 0, b""
+        target = self.call("Target.createTarget", url="about:blank")
+        self.session = self.call("Target.attachToTarget", flatten=True, **target)
+
+    def call(self, method, **params):
+        self.calls += 1
+        command = {"id": self.calls, "method": method, "params": params, **self.session}
+        self.browser.stdin.write(json.dumps(command).encode() + b"\0")
+        self.browser.stdin.flush()
+        while True:
+            while b"\0" not in self.unread:
+                self.unread += self.browser.stdout.read1() or sys.exit("Chromium has gone")
+            text, self.unread = self.unread.split(b"\0", 1)
+            reply = json.loads(text)
+            if reply.get("id") == self.calls:
+                return reply["result"]
+
+    def run(self, script):
+        reply = self.call("Runtime.evaluate", expression=script, returnByValue=True, awaitPromise=True)
+        assert "exceptionDetails" not in reply, reply
+        return reply["result"].get("value")
+
+    def draw_frames(self):
+        for _ in range(3):
+            self.run("new Promise(requestAnimationFrame)")
+
+    def open_first_field(self):
+        self.call("Page.navigate", url="about:blank")
+        self.call("Storage.clearDataForOrigin", origin=os.environ["URL"], storageTypes="local_storage")
+        self.call("Page.navigate", url=os.environ["URL"])
+        deadline = time.monotonic() + 120
+        while not self.run("document.querySelector('.ready') !== null"):
+            assert time.monotonic() < deadline, "the match never opened"
+            time.sleep(0.1)
+        self.draw_frames()
+
+    def close(self):
+        self.browser.stdin.close()
+        self.browser.wait()
+
+
+def the_picture_comes_back_after_the_graphics_card_is_reset(tab):
+    """A browser then blanks each canvas, forgets its pen's settings, and says that it's restored."""
+    canvases = "[...document.querySelectorAll('canvas')].filter(it => it.checkVisibility())"
+    tab.open_first_field()
+    pictures = tab.run(f"{canvases}.map(it => it.toDataURL())")
+    assert len(pictures) == 2
+    for _ in range(2):
+        tab.run(f"""for (const canvas of {canvases}) {{
+            canvas.getContext('2d').reset()
+            canvas.dispatchEvent(new Event('contextrestored'))
+        }}""")
+        tab.draw_frames()
+        assert tab.run(f"{canvases}.map(it => it.toDataURL())") == pictures, "the picture has changed"
+
+
+class QuietFiles(http.server.SimpleHTTPRequestHandler):
+    def log_message(self, *_):
+        pass
+
+
+def main():
+    chromium = os.environ.get("CHROME_PATH") or shutil.which("chromium") or sys.exit("set CHROME_PATH")
+    files = functools.partial(QuietFiles, directory=os.environ["SITE"])
+    server = http.server.ThreadingHTTPServer(("127.0.0.1", int(os.environ["PORT"])), files)
+    threading.Thread(target=server.serve_forever, daemon=True).start()
+    with tempfile.TemporaryDirectory(ignore_cleanup_errors=True) as profile:
+        tab = Tab(chromium, profile)
+        try:
+            the_picture_comes_back_after_the_graphics_card_is_reset(tab)
+        finally:
+            tab.close()
+
+
+main()
