@@ -10,6 +10,12 @@ pub fn side_color(side: Side, opacity: F64 = 1.0) -> Text {
   if side == :russet { "rgb(200 72 22 / {opacity})" } else { "rgb(28 104 178 / {opacity})" }
 }
 
+// A canvas comes back from a graphics reset blank and unscaled. Losing its size has `fit` redo it.
+pub fn pen_of(canvas: HTMLCanvasElement) -> Pen? {
+  canvas.on_contextrestored(_ => canvas.width = 0)
+  canvas.get_context("2d")
+}
+
 // Gives a canvas a pixel for each of the screen's, and has its pen use the picture's units. Returns
 // true if that changed its size, which wipes it.
 pub fn fit(canvas: HTMLCanvasElement, pen: Pen) -> Bool {

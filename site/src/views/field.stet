@@ -54,7 +54,7 @@ fn tableau() -> Tableau? {
 }
 
 fn keep_scenery_painted(canvas: HTMLCanvasElement) {
-  pen = canvas.get_context("2d") else return
+  pen = brush.pen_of(canvas) else return
   loop {
     if brush.fit(canvas, pen) { scenery.paint(pen) }
     _ = await Window.next_frame()
@@ -62,7 +62,7 @@ fn keep_scenery_painted(canvas: HTMLCanvasElement) {
 }
 
 fn keep_board_drawn(canvas: HTMLCanvasElement) {
-  pen = canvas.get_context("2d") else return
+  pen = brush.pen_of(canvas) else return
   loop {
     now = await Window.next_frame()
     _ = brush.fit(canvas, pen)
@@ -73,7 +73,7 @@ fn keep_board_drawn(canvas: HTMLCanvasElement) {
 }
 
 fn keep_snowing(canvas: HTMLCanvasElement) {
-  pen = canvas.get_context("2d") else return
+  pen = brush.pen_of(canvas) else return
   var seconds = 0.0, last_frame = await Window.next_frame()
   loop {
     now = await Window.next_frame()
