@@ -82,6 +82,31 @@ def the_picture_comes_back_after_the_graphics_card_is_reset(tab):
         assert tab.run(f"{canvases}.map(it => it.toDataURL())") == pictures, "the picture has changed"
 
 
+def tap(tab, pointer, events, column, row):
+    tab.run(f"""{{
+        const board = document.querySelector('#board'), box = board.getBoundingClientRect()
+        const clientX = box.x + {500 + 106 * column + 53 * row} * box.width / 1000
+        const clientY = box.y + {452 + 88 * row} * box.width / 1000
+        for (const name of {events.split()}) {{
+            const bubbles = name != 'pointerleave'
+            board.dispatchEvent(new PointerEvent(name, {{pointerType: '{pointer}', clientX, clientY, bubbles}}))
+        }}
+    }}""")
+    tab.draw_frames()
+
+
+def a_first_tap_shows_an_undo_and_a_second_makes_it(tab, pointer, events):
+    """Ember stands at (0, 1), and has a marker at (-2, 1)."""
+    story = "document.querySelector('.story')?.textContent ?? ''"
+    tab.open_first_field()
+    tap(tab, pointer, events, 0, 1)
+    tap(tab, pointer, events, -2, 1)
+    shown = tab.run("document.querySelector('.previewed .route')?.textContent")
+    assert shown == "Back west, 2 strides", f"not shown by {pointer}: {events}"
+    tap(tab, pointer, events, -2, 1)
+    assert "Ember trotted 2 strides." in tab.run(story), f"not made by {pointer}: {events}"
+
+
 class QuietFiles(http.server.SimpleHTTPRequestHandler):
     def log_message(self, *_):
         pass
@@ -96,6 +121,9 @@ def main():
         tab = Tab(chromium, profile)
         try:
             the_picture_comes_back_after_the_graphics_card_is_reset(tab)
+            a_first_tap_shows_an_undo_and_a_second_makes_it(
+                tab, "pen", "pointerdown pointerup pointerleave click"
+            )
         finally:
             tab.close()
 
