@@ -2,6 +2,7 @@
 """Tries the built site in Chromium, with things that a page test has no step for."""
 import functools
 import http.server
+import itertools
 import json
 import os
 import shutil
@@ -10,6 +11,12 @@ import sys
 import tempfile
 import threading
 import time
+
+# A tap may wobble, and what can't hover leaves the element as it's lifted, before the click.
+TAPS = [
+    "pointerdown pointermove pointerup pointerleave click",
+    "pointerdown pointerup pointerleave click",
+]
 
 
 class Tab:
@@ -121,9 +128,8 @@ def main():
         tab = Tab(chromium, profile)
         try:
             the_picture_comes_back_after_the_graphics_card_is_reset(tab)
-            a_first_tap_shows_an_undo_and_a_second_makes_it(
-                tab, "pen", "pointerdown pointerup pointerleave click"
-            )
+            for pointer, events in itertools.product(["touch", "pen"], TAPS):
+                a_first_tap_shows_an_undo_and_a_second_makes_it(tab, pointer, events)
         finally:
             tab.close()
 
