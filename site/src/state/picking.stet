@@ -45,7 +45,7 @@ pub fn target_at(at: Point) -> Target? {
   targets.target_at(at, duel.scene, @offers.map(offer => offer.move))
 }
 
-// A finger can't hover, so its first tap on a marker shows the undo and its second makes it.
+// With nothing hovering, a first tap on a marker shows the undo and a second makes it.
 pub fn press(target: Target?) {
   match target {
     some(:undo(move)) => if @pointed == target { game.undo(move) } else { @pointed = target }

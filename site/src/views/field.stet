@@ -27,13 +27,16 @@ pub view Field() {
       role="presentation"
       class.pointing={picking.pointed is not none}
       on.mount={await keep_board_drawn(element)}
-      on.pointermove={if not event.touch { picking.point_to(target_of(event)) }}
-      on.pointerleave={if not event.touch { picking.point_to(none) }}
+      on.pointermove={if is_mouse(event) { picking.point_to(target_of(event)) }}
+      on.pointerleave={if is_mouse(event) { picking.point_to(none) }}
       on.click={picking.press(target_of(event))}
     ></canvas>
     <canvas class="snowfall" aria-hidden="true" on.mount={await keep_snowing(element)}></canvas>
   </div>
 }
+
+// Only a mouse is sure to hover. Anything else may come and go with each tap.
+fn is_mouse(event: PointerEvent) -> Bool { not event.touch and not event.pen }
 
 fn target_of(event: PointerEvent) -> Target? {
   picking.target_at(Point { x: event.x, y: event.y } * (layout.width / event.width))
