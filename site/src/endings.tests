@@ -1,5 +1,5 @@
 // Whole matches, and the replays that follow them.
-import test_tabs { BrowserTab, css, wait }
+import test_tabs { BoundingBox, BrowserTab, css, wait }
 import ./night/snowfield
 import ./rules/duel { Duel }
 import ./views/words
@@ -147,4 +147,25 @@ test "the page says how a match ends when the trails run out" {
   )
   tab = resume(random_match(it => it.outcome() == outcome))
   expect status(tab) == verdict and tab.is_visible(heading)
+}
+
+// Whether the ending is all on the field, and all that it holds is inside it.
+fn ending_fits(tab: BrowserTab) -> Bool {
+  card = tab.bounding_box(css(".ending"))
+  is_inside(card, tab.bounding_box(css(".field")))
+    and tab.bounding_boxes(css(".ending *")).all(part => is_inside(part, card))
+}
+
+fn is_inside(inner: BoundingBox, outer: BoundingBox) -> Bool {
+  outer.x <= inner.x
+    and inner.x + inner.width <= outer.x + outer.width
+    and outer.y <= inner.y
+    and inner.y + inner.height <= outer.y + outer.height
+}
+
+test "the ending fits where the panel leaves the field narrow" {
+  set_time_limit(120s)
+  tab = resume(scripted_match())
+  tab.resize(720, 600)
+  expect ending_fits(tab)
 }
