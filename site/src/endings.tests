@@ -169,3 +169,14 @@ test "the ending fits where the panel leaves the field narrow" {
   tab.resize(720, 600)
   expect ending_fits(tab)
 }
+
+test "the ending fits the field in windows of every shape" {
+  set_time_limit(120s)
+  tab = resume(scripted_match())
+  for width in [320, 390, 640, 701, 760, 800, 850, 900, 1024, 1400] {
+    for height in [360, 480, 520, 600, 700, 900] {
+      tab.resize(width, height)
+      expect ending_fits(tab)
+    }
+  }
+}
