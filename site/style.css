@@ -56,6 +56,7 @@ h1 {
   position: relative;
   grid-area: stage;
   align-self: start;
+  container-type: inline-size;
 }
 
 aside {

@@ -57,7 +57,8 @@ input {
   min-width: 0;
 }
 
-@media (max-width: 700px), (max-height: 500px) {
+/* It's the field that this has to fit, which the panel may leave much smaller than the window. */
+@container (max-width: 30rem) {
   .ending {
     gap: 0.3rem;
     padding: 0.8rem;
