@@ -180,3 +180,18 @@ test "the ending fits the field in windows of every shape" {
     }
   }
 }
+
+test "as the true story leaves the dens, each score is the side's animals that are home" {
+  set_time_limit(120s)
+  tab = resume(scripted_match())
+  tab.click("See what really happened")
+  wait(50ms)
+  for played in 0..=14 {
+    tab.type("Moves played", "{played}")
+    homes = [tab.count(css(".russet .home")), tab.count(css(".silver .home"))]
+    readings = ["0 of 3", "1 of 3", "2 of 3", "3 of 3", "4", "5"]
+    expect tab.texts(css(".score")) == homes.map(count => "{readings[count]} home")
+  }
+
+  expect tab.count(css(".home")) == 0
+}
