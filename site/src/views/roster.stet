@@ -1,6 +1,5 @@
 // One side's animals, and how far each is from home.
 import ../rules/animals { Animal, Side }
-import ../rules/duel { homes_to_win }
 import ../rules/scene { Scene }
 import ../state/game
 import ../state/picking
@@ -12,7 +11,7 @@ pub view Roster(side: Side, scene: Scene) {
     <header>
       <h2>{side.title}</h2>
       <p>{player_of(side)}</p>
-      <p class="score">"{scene.home_count(side)} of {homes_to_win} home"</p>
+      <p class="score">{words.score(scene.home_count(side))}</p>
     </header>
     <div class="animals">
       for animal in side.animals() { <AnimalButton animal={animal} scene={scene}/> }

@@ -1,5 +1,6 @@
 // Puts animals, moves and forecasts into words.
 import ../rules/animals { Animal, Species, is_den }
+import ../rules/duel { homes_to_win }
 import ../rules/grid { Spot }
 import ../rules/scene { Move, Scene }
 import ../search/forecast { Forecast, Setback }
@@ -24,6 +25,11 @@ pub fn standing(scene: Scene, animal: Animal) -> Text {
   if scene.place(animal).is_caught { return "caught" }
   way = way_home(scene, animal) else return "cut off"
   "{way.size} to go"
+}
+
+// The true story begins with more animals home than a match ever has.
+pub fn score(homes: Int) -> Text {
+  if homes > homes_to_win { "{homes} home" } else { "{homes} of {homes_to_win} home" }
 }
 
 // This names the direction of a stride or a pounce.
