@@ -9,6 +9,16 @@ pub data Place { spot: Spot, is_caught: Bool = false }
 
 pub data Scene { places: [Place; animal_count], prints: [Bool; print_count] = [false; print_count] }
 
+// The opponent is given a scene, so a scene must have no room for how it came about.
+pub proof fn a_scene_is_only_what_can_be_seen(one: Scene, other: Scene) {
+  require one.prints == other.prints and every i in 0..animal_count {
+    (a, b) = (one.places[i], other.places[i])
+    a.spot == b.spot and a.is_caught == b.is_caught
+  }
+
+  claim one == other
+}
+
 // A move is always described as it happened, forward in time, even when it's being undone.
 pub data Move {
   animal: Animal,
