@@ -58,9 +58,10 @@ fn race_length(scene: Scene, side: Side) -> Int? {
 fn makes_a_close_match(scene: Scene) -> Bool {
   var rehearsal = Duel(scene), is_contested = false
   while rehearsal.outcome() is none {
-    move = opponent.choose(rehearsal.scene, rehearsal.turn, 1) else return false
+    move = opponent.choose(rehearsal.scene, rehearsal.turn, 1)
+      else panic("a match with no result has an undo")
     is_contested = is_contested or yardstick.hinders_a_rival(rehearsal.scene, move)
-    if not rehearsal.undo(move) { return false }
+    if not rehearsal.undo(move) { panic("the player only chooses allowed undos") }
   }
 
   is_contested

@@ -104,7 +104,9 @@ task play_for_the_computer {
   skill = @setup.rival else return
   found = await worker.run(() => opponent.reply(scene, skill)) else opponent.reply(scene, skill)
   reply = found else panic("the side whose turn it is has an undo")
-  if edit @contest is some(contest) and contest.accept(reply) { show_and_save() }
+  is_accepted = edit @contest is some(contest) and contest.accept(reply)
+  if not is_accepted { panic("this task stops if the match changes") }
+  show_and_save()
 }
 
 pub fn random_field() -> FieldNumber { 1 + Random.below(snowfield.field_count) }
