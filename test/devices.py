@@ -22,7 +22,8 @@ TAPS = [
 class Tab:
     """A tab in a headless Chromium, which takes commands on descriptor 3 and replies on 4."""
 
-    def __init__(self, chromium, profile):
+    def __init__(self, chromium, profile, site):
+        self.site = site
         redirect = 'exec "$@" 3<&0 4>&1 </dev/null >/dev/null 2>&1'
         flags = ["--headless", "--remote-debugging-pipe", f"--user-data-dir={profile}"]
         flags += ["--disable-gpu", "--window-size=1200,800", "--force-prefers-reduced-motion"]
@@ -61,8 +62,8 @@ class Tab:
 
     def open_first_field(self):
         self.call("Page.navigate", url="about:blank")
-        self.call("Storage.clearDataForOrigin", origin=os.environ["URL"], storageTypes="local_storage")
-        self.call("Page.navigate", url=os.environ["URL"])
+        self.call("Storage.clearDataForOrigin", origin=self.site, storageTypes="local_storage")
+        self.call("Page.navigate", url=self.site)
         deadline = time.monotonic() + 120
         while not self.run("document.querySelector('.ready') !== null"):
             assert time.monotonic() < deadline, "the match never opened"
@@ -122,10 +123,10 @@ class QuietFiles(http.server.SimpleHTTPRequestHandler):
 def main():
     chromium = os.environ.get("CHROME_PATH") or shutil.which("chromium") or sys.exit("set CHROME_PATH")
     files = functools.partial(QuietFiles, directory=os.environ["SITE"])
-    server = http.server.ThreadingHTTPServer(("127.0.0.1", int(os.environ["PORT"])), files)
+    server = http.server.ThreadingHTTPServer(("127.0.0.1", 0), files)
     threading.Thread(target=server.serve_forever, daemon=True).start()
     with tempfile.TemporaryDirectory(ignore_cleanup_errors=True) as profile:
-        tab = Tab(chromium, profile)
+        tab = Tab(chromium, profile, f"http://127.0.0.1:{server.server_port}")
         try:
             the_picture_comes_back_after_the_graphics_card_is_reset(tab)
             for pointer, events in itertools.product(["touch", "pen"], TAPS):
