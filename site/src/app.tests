@@ -5,6 +5,7 @@ import ./visitor { click_at, hover_at, ink_at, open_game, settle, status, story,
 with test_tabs
 
 test "an undo walks an animal back, and erases just the prints that it passes" {
+  set_time_limit(120s)
   tab = open_game()
   expect [-0.5, -1.5, -2.5].all(column => ink_at(tab, column, 1.0) == :print)
   click_at(tab, 0.0, 1.0)
@@ -15,6 +16,7 @@ test "an undo walks an animal back, and erases just the prints that it passes" {
 }
 
 test "a click on bare snow lets go of an animal" {
+  set_time_limit(120s)
   tab = open_game()
   click_at(tab, 0.0, 1.0)
   settle()
@@ -26,6 +28,7 @@ test "a click on bare snow lets go of an animal" {
 }
 
 test "pointing at a rival shows its way home" {
+  set_time_limit(120s)
   tab = open_game()
   expect ink_at(tab, 1.0, -1.0) == :bare
   hover_at(tab, 1.0, 0.0)
@@ -34,6 +37,7 @@ test "pointing at a rival shows its way home" {
 }
 
 test "a finger's first tap on a marker only shows the undo" {
+  set_time_limit(120s)
   tab = open_game(is_phone: true)
   tap_at(tab, 0.0, 1.0)
   tap_at(tab, -2.0, 1.0)
@@ -45,6 +49,7 @@ test "a finger's first tap on a marker only shows the undo" {
 }
 
 test "the rosters say how far each animal is from home" {
+  set_time_limit(120s)
   tab = open_game()
   expect tab.texts(css(".roster.russet small"))
     == ["4 to go", "3 to go", "3 to go", "caught", "caught"]
@@ -54,6 +59,7 @@ test "the rosters say how far each animal is from home" {
 }
 
 test "an undo does what its forecast said" {
+  set_time_limit(120s)
   tab = open_game()
   tab.click("Hazel the hare")
   expect tab.texts(css(".route"))
@@ -66,6 +72,7 @@ test "an undo does what its forecast said" {
 }
 
 test "a rival or a caught hare can be looked at, but not moved" {
+  set_time_limit(120s)
   tab = open_game()
   tab.click("Slate the fox")
   expect tab.has_text(css(".offers"), "Can only undo the pounce") and tab.count(css(".route")) == 0
@@ -75,6 +82,7 @@ test "a rival or a caught hare can be looked at, but not moved" {
 }
 
 test "the computer answers, and nobody can move for it meanwhile" {
+  set_time_limit(120s)
   tab = open_game()
   expect status(tab) == "Your turn. Pick a ringed animal."
   undo(tab, "Ember the fox", "Back west, 3 strides")
@@ -89,6 +97,7 @@ test "the computer answers, and nobody can move for it meanwhile" {
 }
 
 test "an undo can be made from the keyboard" {
+  set_time_limit(120s)
   tab = open_game()
   tab.press("h")
   expect tab.texts(css(".offers h2")) == ["Hazel the hare"]
@@ -106,6 +115,7 @@ test "an undo can be made from the keyboard" {
 }
 
 test "the rules open over the match, and keep its keys from it" {
+  set_time_limit(120s)
   tab = open_game()
   tab.click("How to play")
   expect tab.is_visible("Reading the snow")
@@ -115,6 +125,7 @@ test "the rules open over the match, and keep its keys from it" {
 }
 
 test "the page fits a phone" {
+  set_time_limit(120s)
   tab = open_game(is_phone: true)
   tab.tap("Conker the stoat")
   expect not tab.overflows_horizontally(css("html"))

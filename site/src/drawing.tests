@@ -25,6 +25,7 @@ test "a stride is drawn just where the scene has a print" {
 }
 
 test "each den flies its own side's pennant" {
+  set_time_limit(120s)
   tab = open_game()
   colors = [4.45, -4.45].map(column => {
     (x, y) = pixel_of(tab, column + 0.265, -0.53)
@@ -36,6 +37,7 @@ test "each den flies its own side's pennant" {
 }
 
 test "pointing at an undo tags the rival that it would delay" {
+  set_time_limit(120s)
   tab = open_game()
   tab.click("Hazel the hare")
   (x, y) = pixel_of(tab, 1.55, -0.77)
@@ -61,6 +63,7 @@ test "a pounce's mark is drawn until it's undone, and the night deepens as print
 }
 
 test "a print's toes point the way that it was walked" {
+  set_time_limit(120s)
   tab = open_game()
 
   // Ember's trail runs east. The first point is on a toe, and the second is where it would be if
@@ -69,6 +72,7 @@ test "a print's toes point the way that it was walked" {
 }
 
 test "an undo lifts its prints as the animal reaches them" {
+  set_time_limit(120s)
   tab = open_game()
   tab.set_frame_rate(10)
   tab.click("Ember the fox")

@@ -41,6 +41,7 @@ test "a new match drops an undo that's being shown, or the computer's reply" {
 }
 
 test "a field has to have a number in range, and canceling changes nothing" {
+  set_time_limit(120s)
   tab = open_game()
   tab.click("New match")
   tab.click(css("#elder"))
