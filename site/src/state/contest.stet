@@ -1,5 +1,5 @@
-// A match, and who plays Silver in it. The page's match can only change through these methods, so
-// no handler can choose an undo for the computer, or have it judge some other scene.
+// A match, and who plays Silver in it. It only goes forward through these methods, so no handler
+// can choose an undo for the computer, or have it judge some other scene.
 import ../rules/duel { Duel }
 import ../rules/scene { Move, Scene }
 import ../search/opponent { Reply, Skill }
