@@ -18,4 +18,7 @@ limits site
   // write them.
   only site/src/state/game, site/src/state/sounds may use Storage
 
+  // The fields keep their tracks when the opponent changes, since what makes them can't use it.
+  only site/src/search/, site/src/state/, site/src/views/ may use site/src/search/opponent.stet
+
 ui site/

@@ -4,7 +4,7 @@ import ../rules/animals { Side }
 import ../rules/duel { Duel, homes_to_win }
 import ../rules/scene { Scene }
 import ../rules/story { Story, replay }
-import ../search/opponent
+import ./rehearsal
 import ./wander
 import ./yardstick
 
@@ -56,16 +56,16 @@ fn race_length(scene: Scene, side: Side) -> Int? {
 // A quick rehearsal has to show all that the game has: a pounce undone, a rival's trail used up,
 // and a loser who's just one animal short.
 fn makes_a_close_match(scene: Scene) -> Bool {
-  var rehearsal = Duel(scene), is_contested = false
-  while rehearsal.outcome() is none {
-    move = opponent.choose(rehearsal.scene, rehearsal.turn, 1)
-      else panic("a match with no result has an undo")
-    is_contested = is_contested or yardstick.hinders_a_rival(rehearsal.scene, move)
-    if not rehearsal.undo(move) { panic("the player only chooses allowed undos") }
+  var trial = Duel(scene), is_contested = false
+  while trial.outcome() is none {
+    move =
+      rehearsal.choose(trial.scene, trial.turn) else panic("a match with no result has an undo")
+    is_contested = is_contested or yardstick.hinders_a_rival(trial.scene, move)
+    if not trial.undo(move) { panic("the player only chooses allowed undos") }
   }
 
   is_contested
-    and rehearsal.undone.size >= shortest_rehearsal
-    and rehearsal.undone.any(move => move.victim is not none)
-    and Side.all.sum(side => rehearsal.scene.home_count(side)) == 2 * homes_to_win - 1
+    and trial.undone.size >= shortest_rehearsal
+    and trial.undone.any(move => move.victim is not none)
+    and Side.all.sum(side => trial.scene.home_count(side)) == 2 * homes_to_win - 1
 }
