@@ -84,6 +84,20 @@ test "a match that an earlier version saved resumes where it was" {
   expect status(tab) == "Russet's turn. Pick a ringed animal."
 }
 
+test "a saved match keeps an undo that the computer would no longer choose" {
+  set_time_limit(120s)
+  tab = open_game()
+  saved = `{"setup":{"field":272,"rival":"cub"},"undone":[{"animal":"pearl","from":6,"to":14,`
+    + `"prints":[{"from":6,"heading":"east"},{"from":7,"heading":"south_east"}]},`
+    + `{"animal":"conker","from":28,"to":20,"prints":[{"from":28,"heading":"north_east"}]}]}`
+  tab.store(:local, "match", saved)
+  tab.reload()
+  settle()
+  expect story(tab) == ["Pearl bounded 2 strides.", "Conker wove 1 stride."]
+  expect tab.texts(css("#standing-pearl")) == ["cut off"]
+  expect status(tab) == "Your turn. Pick a ringed animal."
+}
+
 test "a saved undo that breaks the rules is dropped" {
   set_time_limit(120s)
   tab = open_game()
