@@ -9,16 +9,7 @@ import ./rules/scene { Move, Scene }
 import ./search/forecast { Setback, forecasts }
 import ./search/ways { way_home }
 import ./views/words
-import ./visitor { begin_match, ink_at, open_game, settle, undo }
-
-fn find_undo(played: Duel, animal: Animal, route: Str) -> Move {
-  played.choices().first_where(move => move.animal == animal and words.route(move) == route)
-    else panic("that undo isn't offered")
-}
-
-fn play(edit played: Duel, animal: Animal, route: Str) {
-  expect played.undo(find_undo(played, animal, route))
-}
+import ./visitor { begin_match, find_undo, ink_at, open_game, play, settle, undo }
 
 // All that an undo's button says after its route.
 fn promises(played: Duel, move: Move) -> List<Text> {

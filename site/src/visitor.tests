@@ -3,8 +3,11 @@ import json
 import random
 import test_tabs { BrowserTab, TestColor, css, open_blank_tab, wait }
 import ./night/snowfield
+import ./rules/animals { Animal }
 import ./rules/duel { Duel }
+import ./rules/scene { Move }
 import ./search/opponent { Skill }
+import ./views/words
 
 pub fn board() -> Text { css("#board") }
 
@@ -77,6 +80,15 @@ pub fn begin_match(tab: BrowserTab, rival: Str, field: Int) {
   tab.type(css("#field"), "{field}")
   tab.click("Begin")
   settle()
+}
+
+pub fn find_undo(played: Duel, animal: Animal, route: Str) -> Move {
+  played.choices().first_where(move => move.animal == animal and words.route(move) == route)
+    else panic("that undo isn't offered")
+}
+
+pub fn play(edit played: Duel, animal: Animal, route: Str) {
+  expect played.undo(find_undo(played, animal, route))
 }
 
 // Plays the first field at random, again and again, until a match reaches what's wanted.

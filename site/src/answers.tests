@@ -1,0 +1,30 @@
+// What each rival answers on real snowfields, in the page's own words.
+import ./night/snowfield
+import ./rules/duel { Duel }
+import ./search/opponent { Skill }
+import ./views/words
+import ./visitor { play }
+
+// Makes the rival's undo, and says what it was.
+fn answer(edit played: Duel, skill: Skill) -> Text {
+  reply = opponent.reply(played.scene, skill) else panic("Silver has an undo")
+  expect played.undo(reply.move)
+  "{reply.move.animal.title}: {words.route(reply.move)}"
+}
+
+test "on snowfield 178, the Cub takes its win" {
+  var played = Duel(snowfield.opening(178))
+  play(edit played, :conker, "Leap north-west")
+  expect answer(edit played, :cub) == "Slate: Back north-west, 2 strides"
+  play(edit played, :hazel, "Back east, north-east")
+  expect answer(edit played, :cub) == "Rime: Back south-east, west, north-west"
+  play(edit played, :hazel, "Back south-east, north-east")
+  expect answer(edit played, :cub) == "Rime: Back south-west, north-west, west"
+  play(edit played, :conker, "Back west, north-east")
+  expect answer(edit played, :cub) == "Slate: Back south-west, 2 strides"
+  play(edit played, :ember, "Back south-west")
+  expect answer(edit played, :cub) == "Birch: Back north-east, north-west"
+  play(edit played, :conker, "Back north-east, west")
+  expect answer(edit played, :cub) == "Birch: Back north-east, 2 strides"
+  expect played.outcome() == :won(:silver)
+}
