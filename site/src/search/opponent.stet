@@ -39,6 +39,15 @@ pub fn choose(scene: Scene, side: Side, turns_ahead: Int) -> Move? uses nothing 
   claim if result is some(move) { move.animal.side == side and can_undo(scene, move) }
   claim (result is none) == not has_an_undo(scene, side)
 
+  // No rival passes up a win.
+  claim every other: Move {
+    if other.animal.side == side
+        and can_undo(scene, other)
+        and before(scene, other).home_count(side) >= 3 {
+      result is some(move) and before(scene, move).home_count(side) >= 3
+    }
+  }
+
   moves = undos(scene, side)
   if turns_ahead == 0 { return moves.min_by(move => hunch(scene, move)) }
 
