@@ -48,7 +48,9 @@ pub fn choose(scene: Scene, side: Side, turns_ahead: Int) -> Move? uses nothing 
     }
   }
 
-  moves = undos(scene, side)
+  allowed = undos(scene, side)
+  wins = allowed.filter(move => before(scene, move).home_count(side) >= homes_to_win)
+  moves = if wins.is_empty() { allowed } else { wins }
   if turns_ahead == 0 { return moves.min_by(move => hunch(scene, move)) }
 
   var best = try moves.first(), search = Search {}
