@@ -28,3 +28,33 @@ test "on snowfield 178, the Cub takes its win" {
   expect answer(edit played, :cub) == "Birch: Back north-east, 2 strides"
   expect played.outcome() == :won(:silver)
 }
+
+test "on snowfield 272, the Cub doesn't walk Pearl into a dead end" {
+  var played = Duel(snowfield.opening(272))
+  play(edit played, :conker, "Back south-west")
+  expect answer(edit played, :cub) == "Pearl: Back south-east, north-east"
+  expect words.standing(played.scene, :pearl) == "1 to go"
+}
+
+test "on snowfield 39, the Cub sees that its longest walk has a way home" {
+  var played = Duel(snowfield.opening(39))
+  play(edit played, :conker, "Back west, south-east")
+  expect answer(edit played, :cub) == "Rime: Back east, north-east, south-east"
+  expect words.standing(played.scene, :rime) == "3 to go"
+}
+
+test "on snowfield 2, the Tracker notices that Pearl is cut off" {
+  var played = Duel(snowfield.opening(2))
+  play(edit played, :ember, "Back north-east")
+  expect words.standing(played.scene, :pearl) == "cut off"
+  expect answer(edit played, :tracker) == "Rime: Back north-west, west"
+  expect words.standing(played.scene, :rime) == "2 to go"
+}
+
+// By the rough counts, it would move Rime.
+test "on snowfield 39, the Elder goes by the page's counts" {
+  set_time_limit(120s)
+  var played = Duel(snowfield.opening(39))
+  play(edit played, :conker, "Back west, south-east")
+  expect answer(edit played, :elder) == "Pearl: Back north-east, east"
+}
