@@ -5,6 +5,7 @@ import ../rules/duel { homes_to_win }
 import ../rules/readings { has_an_undo, undos }
 import ../rules/scene { Move, Scene }
 import ./rough { rough_length }
+import ./ways { leads_home }
 
 pub table Skill | title: Str | turns_ahead: Int {
   cub           | "Cub"      | 0
@@ -35,6 +36,10 @@ pub fn reply(scene: Scene, skill: Skill) -> Reply? {
   Reply { scene, skill, move: try choose(scene, :silver, skill.turns_ahead) }
 }
 
+spec fn is_dead_end(scene: Scene, move: Move) -> Bool {
+  not any way: List<Move> { leads_home(before(scene, move), move.animal, way) }
+}
+
 pub fn choose(scene: Scene, side: Side, turns_ahead: Int) -> Move? uses nothing {
   claim if result is some(move) { move.animal.side == side and can_undo(scene, move) }
   claim (result is none) == not has_an_undo(scene, side)
@@ -45,6 +50,13 @@ pub fn choose(scene: Scene, side: Side, turns_ahead: Int) -> Move? uses nothing 
         and can_undo(scene, other)
         and before(scene, other).home_count(side) >= 3 {
       result is some(move) and before(scene, move).home_count(side) >= 3
+    }
+  }
+
+  // The Cub only walks into a dead end if it has nothing else.
+  claim if turns_ahead == 0 and result is some(move) and is_dead_end(scene, move) {
+    every other: Move {
+      if other.animal.side == side and can_undo(scene, other) { is_dead_end(scene, other) }
     }
   }
 
