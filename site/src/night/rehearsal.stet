@@ -5,7 +5,7 @@ import ../rules/backward { before }
 import ../rules/duel { homes_to_win }
 import ../rules/readings { undos }
 import ../rules/scene { Move, Scene }
-import ../search/rough { rough_length }
+import ./rough { rough_length }
 
 // These are counted in undos.
 const cut_off_cost = 12

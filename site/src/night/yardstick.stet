@@ -4,8 +4,8 @@ import ../rules/animals { Animal }
 import ../rules/backward { before }
 import ../rules/readings { undos_of }
 import ../rules/scene { Move, Scene }
-import ../search/rough { rough_way }
 import ../search/ways { left_alone }
+import ./rough { rough_way }
 
 pub fn undos_to_go(scene: Scene, animal: Animal) -> Int? {
   length_without_reuse(left_alone(scene, animal), animal)

@@ -4,8 +4,7 @@ import ../rules/backward { before, can_undo }
 import ../rules/duel { homes_to_win }
 import ../rules/readings { has_an_undo, undos }
 import ../rules/scene { Move, Scene }
-import ./rough { rough_length }
-import ./ways { leads_home }
+import ./ways { leads_home, way_home }
 
 pub table Skill | title: Str | turns_ahead: Int {
   cub           | "Cub"      | 0
@@ -60,9 +59,7 @@ pub fn choose(scene: Scene, side: Side, turns_ahead: Int) -> Move? uses nothing 
     }
   }
 
-  allowed = undos(scene, side)
-  wins = allowed.filter(move => before(scene, move).home_count(side) >= homes_to_win)
-  moves = if wins.is_empty() { allowed } else { wins }
+  moves = shortlist(scene, side)
   if turns_ahead == 0 { return moves.min_by(move => hunch(scene, move)) }
 
   var best = try moves.first(), search = Search {}
@@ -71,9 +68,37 @@ pub fn choose(scene: Scene, side: Side, turns_ahead: Int) -> Move? uses nothing 
   best
 }
 
-// Without looking ahead, it takes the longest walk that doesn't leave the animal lost.
+// A side that can win considers nothing else.
+fn shortlist(scene: Scene, side: Side) -> List<Move> {
+  claim every move in result { move.animal.side == side and can_undo(scene, move) }
+  claim every other: Move {
+    if other.animal.side == side and can_undo(scene, other) and not result.has(other) {
+      every move in result { not is_dead_end(scene, move) }
+    }
+  }
+
+  moves = undos(scene, side)
+  wins = moves.filter(move => before(scene, move).home_count(side) >= homes_to_win)
+  prove every move in moves {
+    earlier = before(scene, move)
+    earlier.home_count(side) == scene.home_count(side) + Int(leads_home(earlier, move.animal, []))
+  } by {
+    a_score_grows_only_by_the_mover(scene, side, move)
+  }
+
+  if wins.is_empty() { moves } else { wins }
+}
+
+proof fn a_score_grows_only_by_the_mover(scene: Scene, side: Side, move: Move) {
+  require move.animal.side == side and can_undo(scene, move)
+
+  spec earlier = before(scene, move)
+  claim earlier.home_count(side) == scene.home_count(side) + Int(earlier.is_home(move.animal))
+}
+
+// Without looking ahead, it takes the longest walk that isn't a dead end.
 fn hunch(scene: Scene, move: Move) -> (Bool, Int) {
-  (rough_length(before(scene, move), move.animal) is none, -move.prints.size)
+  (way_home(before(scene, move), move.animal) is none, -move.prints.size)
 }
 
 type Search { judgments_left: Int = patience }
@@ -141,7 +166,7 @@ fn cost(scene: Scene, animal: Animal) -> Int {
   // An animal that's home can't be cut off, which is worth an extra undo.
   if scene.is_home(animal) { return -1 }
   place = scene.place(animal)
-  if not place.is_caught { return rough_length(scene, animal) else cut_off_cost }
+  if not place.is_caught { return way_home(scene, animal)?.size else cut_off_cost }
 
   var restored = scene
   restored.put(animal, place.spot)

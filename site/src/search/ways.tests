@@ -1,6 +1,6 @@
 import random { Rng }
+import ../night/rough
 import ../rules/sketches { pounce, spot, standing, walk }
-import ./rough
 
 // An animal at the end of a straight trail from the eastern den.
 fn after_strides(animal: Animal, strides: Size) -> Scene {

@@ -1,10 +1,10 @@
-// A quick guess at an animal's way home, for the computer's player and for judging nights. It isn't
-// for showing to people. Changing its answers would change which tracks a field's number gives.
+// A quick guess at an animal's way home, only for judging nights. Changing its answers would change
+// which tracks a field's number gives.
 import ../rules/animals { Animal, is_den }
 import ../rules/grid { Spot, spot_count }
 import ../rules/readings { undos_of }
 import ../rules/scene { Move, Scene }
-import ./ways { left_alone }
+import ../search/ways { left_alone }
 
 pub fn rough_length(scene: Scene, animal: Animal) -> Int? {
   rough_way(left_alone(scene, animal), animal)?.size
