@@ -14,7 +14,7 @@ pub data Setback { animal: Animal, delay: Int? }
 pub data Forecast { move: Move, way: List<Move>?, setbacks: List<Setback> }
 
 // Whether this is a way home that no other beats, or is none for an animal that has no way.
-spec fn is_best(scene: Scene, animal: Animal, found: List<Move>?) -> Bool {
+pub spec fn is_best(scene: Scene, animal: Animal, found: List<Move>?) -> Bool {
   (if found is some(way) { leads_home(scene, animal, way) }) and every other: List<Move> {
     if leads_home(scene, animal, other) { found is some(way) and way.size <= other.size }
   }

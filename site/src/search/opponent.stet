@@ -4,6 +4,7 @@ import ../rules/backward { before, can_undo }
 import ../rules/duel { homes_to_win }
 import ../rules/readings { has_an_undo, undos }
 import ../rules/scene { Move, Scene }
+import ./tally { Tally }
 import ./ways { leads_home, way_home }
 
 pub table Skill | title: Str | turns_ahead: Int {
@@ -63,7 +64,8 @@ pub fn choose(scene: Scene, side: Side, turns_ahead: Int) -> Move? uses nothing 
   if turns_ahead == 0 { return moves.min_by(move => hunch(scene, move)) }
 
   var best = try moves.first(), search = Search {}
-  for depth in 1..=turns_ahead { best = search.best_move(scene, moves, best, depth) }
+  counts = Tally(scene)
+  for depth in 1..=turns_ahead { best = search.best_move(counts, moves, best, depth) }
 
   best
 }
@@ -106,7 +108,7 @@ type Search { judgments_left: Int = patience }
 // The favorite is tried first, so that a search that's cut short can only improve on it.
 fn Search.best_move(
   edit self,
-  scene: Scene,
+  counts: Tally,
   moves: [Move],
   take favorite: Move,
   depth: Int,
@@ -116,7 +118,8 @@ fn Search.best_move(
   var best = favorite, best_score = -beyond_any_score
   for move in moves.sorted_by(other => other != favorite) {
     rival = move.animal.side.rival()
-    score = -@score(before(scene, move), rival, depth - 1, -beyond_any_score, -best_score)
+    earlier = counts.recount(before(counts.scene, move))
+    score = -@score(earlier, rival, depth - 1, -beyond_any_score, -best_score)
     if @judgments_left <= 0 { break }
     if score > best_score {
       best = move
@@ -128,24 +131,29 @@ fn Search.best_move(
 }
 
 // What a scene is worth to the side whose turn it is, by alpha-beta search between two bounds.
-fn Search.score(edit self, scene: Scene, side: Side, depth: Int, floor: Int, ceiling: Int) -> Int {
+fn Search.score(edit self, counts: Tally, side: Side, depth: Int, floor: Int, ceiling: Int) -> Int {
+  scene = counts.scene
+
   // A loss that comes later is a little less bad.
   if scene.home_count(side.rival()) >= homes_to_win { return -winning_score - depth }
   if @judgments_left <= 0 { return floor }
   if depth == 0 {
     @judgments_left -= 1
-    return work_left(scene, side.rival()) - work_left(scene, side)
+    return work_left(counts, side.rival()) - work_left(counts, side)
   }
 
   moves = undos(scene, side)
   if moves.is_empty() {
     if undos(scene, side.rival()).is_empty() { return score_without_tracks(scene, side) }
-    return -@score(scene, side.rival(), depth - 1, -ceiling, -floor)
+    return -@score(counts, side.rival(), depth - 1, -ceiling, -floor)
   }
 
-  var best = floor
+  var best = floor, latest = copy counts
   for move in moves.sorted_by(other => -other.prints.size) {
-    best = max(best, -@score(before(scene, move), side.rival(), depth - 1, -ceiling, -best))
+    // A leap leaves the same marks as the leap that was tried before it.
+    similar = if move.victim is none { counts } else { latest }
+    latest = similar.recount(before(scene, move))
+    best = max(best, -@score(latest, side.rival(), depth - 1, -ceiling, -best))
     if best >= ceiling { break }
   }
 
@@ -157,18 +165,14 @@ fn score_without_tracks(scene: Scene, side: Side) -> Int {
 }
 
 // The three nearest animals are what matter, but it's worth a little to have one to spare.
-fn work_left(scene: Scene, side: Side) -> Int {
-  costs = side.animals().map(animal => cost(scene, animal)).sorted()
+fn work_left(counts: Tally, side: Side) -> Int {
+  costs = side.animals().map(animal => cost(counts, animal)).sorted()
   8 * costs[..homes_to_win].sum() + costs[homes_to_win]
 }
 
-fn cost(scene: Scene, animal: Animal) -> Int {
+fn cost(counts: Tally, animal: Animal) -> Int {
   // An animal that's home can't be cut off, which is worth an extra undo.
-  if scene.is_home(animal) { return -1 }
-  place = scene.place(animal)
-  if not place.is_caught { return way_home(scene, animal)?.size else cut_off_cost }
-
-  var restored = scene
-  restored.put(animal, place.spot)
-  min(cost(restored, animal) + caught_cost, cut_off_cost)
+  if counts.scene.is_home(animal) { return -1 }
+  to_go = counts.to_go(animal) else return cut_off_cost
+  if counts.scene.place(animal).is_caught { min(to_go + caught_cost, cut_off_cost) } else { to_go }
 }
