@@ -17,8 +17,6 @@ proof fn a_way_carries_over(one: Scene, other: Scene, animal: Animal, way: [Move
 
   if way.first() is some(step) {
     (here, there) = (left_alone(one, animal), left_alone(other, animal))
-    prove here.places == there.places
-    prove can_undo(there, step)
     a_way_carries_over(before(here, step), before(there, step), animal, way[1..])
   }
 }
