@@ -81,6 +81,23 @@ test "on snowfield 30, Ember gets home in five by undoing both pounces" {
   expect words.standing(snowfield.opening(30), :ember) == "5 to go"
 }
 
+test "on snowfield 125, Hazel gets a way again, as the rules say that she can" with test_tabs {
+  set_time_limit(120s)
+  tab = open_game()
+  begin_match(tab, "friend", 125)
+  undo(tab, "Conker the stoat", "Back north-east, north-west, north-east")
+  undo(tab, "Pearl the hare", "Back north-west, north-east")
+  expect tab.texts(css("#standing-hazel")) == ["cut off"]
+  undo(tab, "Ember the fox", "Leap west-north-west")
+  expect tab.texts(css("#standing-hazel")) == ["4 to go"]
+
+  tab.click("How to play")
+  expect tab.is_visible(
+    "“Cut off” and “dead end” mean that the animal has no way home as the snow now lies. "
+      + "It can get one again when another animal undoes a pounce."
+  )
+}
+
 // Counts everyone else's way afresh, on both sides of an undo.
 fn recounted_setbacks(scene: Scene, move: Move) -> List<Setback> {
   var found = List<Setback>()
