@@ -123,3 +123,22 @@ test "all through a match, each undo's forecast agrees with the counts that foll
     expect played.undo(move)
   }
 }
+
+test "the rules have every phrase that's said of an animal's way home" with test_tabs {
+  set_time_limit(120s)
+  var played = Duel(snowfield.opening(1)), rng = random.new(1), phrases = Set<Text>()
+  while rng.choice(played.choices()) is some(move) {
+    for animal in Animal.all { phrases.add(words.standing(played.scene, animal)) }
+    for offer in forecasts(played.scene, played.choices()) { phrases.add(words.outlook(offer)) }
+    expect played.undo(move)
+  }
+
+  expect phrases.has("cut off") and phrases.has("dead end")
+  tab = open_game()
+  tab.click("How to play")
+  rules = tab.texts(css(".help p")).join(" ").lower_ascii()
+  for phrase in phrases {
+    // One count stands for them all.
+    expect rules.contains(if phrase[0].is_digit() { phrase[1..] } else { phrase })
+  }
+}
