@@ -31,6 +31,9 @@ pub view Help(on.close) {
         <p>
           "Point at any animal to see its shortest way home. “3 to go” counts the undos on that way, if nobody stands in it."
         </p>
+        <p>
+          "“Cut off” and “dead end” mean that the animal has no way home as the snow now lies. It can get one again when another animal undoes a pounce."
+        </p>
         <h3>"Keys"</h3>
         <shortcuts.Sheet commands={keys.standing_commands}/>
         <p>"Press a marker's digit or letter to see that undo, and again to make it."</p>
