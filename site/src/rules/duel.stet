@@ -1,6 +1,7 @@
 // A match, in which two sides take turns to undo a move.
 import ./animals { Animal, Side }
 import ./backward { before, can_undo }
+import ./forward { after }
 import ./grid { Print }
 import ./readings { has_an_undo, undos }
 import ./scene { Move, Scene }
@@ -31,6 +32,18 @@ pub type Duel {
   }
   // The side that's due has the turn if it has an undo, and otherwise it waits.
   claim (@turn == side_due(@undone)) == has_an_undo(@scene, side_due(@undone))
+  // Every undo was allowed when it was made, so a match can go back to any point.
+  claim were_allowed(@scene, @undone)
+
+spec fn were_allowed(scene: Scene, undone: [Move]) -> Bool {
+  latest = undone.first() else return true
+  then = after(scene, latest)
+  due = side_due(undone[1..])
+  (every side: Side { then.home_count(side) < 3 })
+    and (latest.animal.side == due) == has_an_undo(then, due)
+    and can_undo(then, latest)
+    and were_allowed(then, undone[1..])
+}
 
 // Russet goes first, and after an undo it's the other side that's due.
 spec fn side_due(undone: [Move]) -> Side {
@@ -129,6 +142,23 @@ pub fn Duel.undo(edit self, move: Move) -> Bool {
   @undone.insert(0, move)
   @turn = next_to_move(@scene, @turn.rival())
   true
+}
+
+// Drops the latest undo, by making its move forward again.
+pub fn Duel.take_back(edit self) {
+  require not @undone.is_empty()
+  claim @opening == old @opening and @undone == (old @undone)[1..]
+  claim @allows((old @undone)[0])
+
+  move = @undone.remove(0)
+  @scene = after(@scene, move)
+  @turn = move.animal.side
+}
+
+// So a match that's taken back is exactly as it was when it last had those undos.
+pub proof fn the_undos_decide_the_match(one: Duel, other: Duel) {
+  require one.opening == other.opening and one.undone == other.undone
+  claim one.scene == other.scene and one.turn == other.turn
 }
 
 pub fn Duel.story(self) -> Story {

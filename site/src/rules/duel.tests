@@ -66,4 +66,20 @@ test "when the tracks run out with the sides level, it's a draw" {
   expect duel_after([], [:hazel, :bracken, :clove, :mist, :birch, :pearl]).outcome() == :drawn
 }
 
+test "taking back each undo passes through the match as it was, even from a win or a wait" {
+  moves = [conker_sets_out(), ember_sets_out()]
+  var duel = duel_after(moves, [:hazel, :bracken, :mist, :birch, :pearl])
+  var past = List<Duel>()
+  for move in reverse moves {
+    past.push(copy duel)
+    expect duel.undo(move)
+  }
+
+  expect duel.outcome() == :won(:russet)
+  for earlier in reverse past {
+    duel.take_back()
+    expect duel == earlier and duel.outcome() is none
+  }
+}
+
 expect replay(Scene.at_dusk(), [ember_sets_out(), ember_sets_out()]) is none
