@@ -114,7 +114,8 @@ dialog h2 {
 /* The look's gray controls would clash with the night sky. */
 dialog button:not(.primary),
 dialog input[inputmode],
-.controls button {
+.controls button,
+.second-thoughts button {
   background: #2d3b66;
 }
 

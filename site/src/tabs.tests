@@ -6,16 +6,10 @@ import ./rules/duel { Duel }
 import ./search/opponent
 import ./views/words
 import ./visitor {
-  begin_match, open_game, random_match, resume, saved_text, settle, status, story, undo,
+  begin_match, calm, open_game, random_match, resume, saved_text, settle, status, story, undo,
 }
 
 with test_tabs
-
-// Drawing frames takes most of a test's time.
-fn calm(tab: BrowserTab) {
-  tab.set_reduced_motion(true)
-  tab.set_frame_rate(1)
-}
 
 test "a tab that was left open doesn't save over the undos that another has made" {
   set_time_limit(120s)

@@ -5,8 +5,10 @@ import test_tabs { BrowserTab, TestColor, css, open_blank_tab, wait }
 import ./night/snowfield
 import ./rules/animals { Animal }
 import ./rules/duel { Duel }
+import ./rules/grid
 import ./rules/scene { Move }
 import ./search/opponent { Skill }
+import ./state/contest { Assists }
 import ./views/words
 
 pub fn board() -> Text { css("#board") }
@@ -19,6 +21,12 @@ pub fn open_game(is_phone: Bool = false) -> BrowserTab {
   tab.set_frame_rate(5)
   settle()
   tab
+}
+
+// Drawing frames takes most of a test's time.
+pub fn calm(tab: BrowserTab) {
+  tab.set_reduced_motion(true)
+  tab.set_frame_rate(1)
 }
 
 // Waits long enough for a frame to be drawn.
@@ -56,6 +64,14 @@ pub fn ink_at(tab: BrowserTab, column: F64, row: F64) -> Ink {
   if is_near(color, 104, 121, 171) { return :print }
   if is_near(color, 200, 72, 22) { return :russet }
   if is_near(color, 28, 104, 178) { :silver } else { :other }
+}
+
+// The color at each spot, which shows who stands there, and whether it has a pounce's mark.
+pub fn picture(tab: BrowserTab) -> List<TestColor> {
+  grid.offsets.map(spot => {
+    (x, y) = pixel_of(tab, F64(spot.column), F64(spot.row))
+    tab.color_at(board(), x, y)
+  })
 }
 
 fn is_near(color: TestColor, red: Int, green: Int, blue: Int) -> Bool {
@@ -106,7 +122,7 @@ pub fn random_match(is_wanted: fn(Duel) -> Bool) -> Duel {
   played
 }
 
-pub fn saved_text(played: Duel, rival: Skill?, field: Int = 1) -> Text {
+pub fn saved_text(played: Duel, rival: Skill?, field: Int = 1, assists: Assists = Assists {}) -> Text {
   name = if rival is some(skill) { "\"{skill.name}\"" } else { "null" }
   `{"setup":{"field":`
     + "{field}"
@@ -114,14 +130,40 @@ pub fn saved_text(played: Duel, rival: Skill?, field: Int = 1) -> Text {
     + name
     + `},"undone":`
     + json.encode(played.undone)
+    + `,"assists":`
+    + json.encode(assists)
     + "}"
 }
 
-// Opens the page on a saved match of the first field.
-pub fn resume(played: Duel, rival: Skill? = none) -> BrowserTab {
+// Opens the page on a saved match.
+pub fn resume(played: Duel, rival: Skill? = none, field: Int = 1) -> BrowserTab {
   tab = open_game()
-  tab.store(:local, "match", saved_text(played, rival))
+  tab.store(:local, "match", saved_text(played, rival, field))
   tab.reload()
   settle()
   tab
+}
+
+pub fn standing(tab: BrowserTab, animal: Animal) -> Text {
+  tab.texts(css("#standing-{animal.name}")).join("")
+}
+
+// Plays a field by these undos, each followed by the rival's answers, if there's a rival.
+pub fn match_of(field: Int, rival: Skill?, undos: [(Animal, Str)]) -> Duel {
+  var played = Duel(snowfield.opening(field))
+  for (animal, route) in undos {
+    play(edit played, animal, route)
+    skill = rival else continue
+    while played.outcome() is none and played.turn == :silver {
+      expect played.undo(opponent.reply(played.scene, skill)?.move else panic("Silver has an undo"))
+    }
+  }
+
+  played
+}
+
+// Several undos can have the same sentence, so this reads the saved match too.
+pub fn has_story_of(tab: BrowserTab, played: Duel) -> Bool {
+  story(tab) == played.undone.map(words.sentence)
+    and tab.stored(:local, "match")?.contains(`"undone":` + json.encode(played.undone)) == true
 }

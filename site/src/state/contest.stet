@@ -1,27 +1,46 @@
-// A match, and who plays Silver in it. It only goes forward through these methods, so no handler
-// can choose an undo for the computer, or have it judge some other scene.
+// A match, and who plays Silver in it. It only changes through these methods, so no handler can
+// choose an undo for the computer, or have it judge some other scene.
+import json { Json }
 import ../rules/duel { Duel }
 import ../rules/scene { Move, Scene }
 import ../search/opponent { Reply, Skill }
 
-// With no rival, two people share the screen.
-pub type Contest { pub readonly duel: Duel, rival: Skill? }
-  claim every method { is_fair_step(old self, self) }
+// What the players own up to at the end.
+pub data Assists { take_backs: Size = 0 }
+Assists is Json
 
-// On the computer's turn, all that can happen is the undo that it picks from the present scene.
+// With no rival, two people share the screen.
+pub type Contest { pub readonly duel: Duel, pub readonly assists: Assists, rival: Skill? }
+  claim every method {
+    is_fair_step(old self, self) and is_owned_up_to(old self, self)
+  }
+
+// On the computer's turn, all that can happen is the undo that it picks from the present scene, or
+// a return to an earlier turn of Russet's.
 spec fn is_fair_step(was: Contest, now: Contest) -> Bool {
   now.rival == was.rival
     and if was.rival is some(skill) and was.duel.turn == :silver and now.duel != was.duel {
-      opponent.choose(was.duel.scene, :silver, skill.turns_ahead) is some(move)
-        and now.duel.undone == [move] + was.duel.undone
+      dropped = was.duel.undone.size - now.duel.undone.size
+      if dropped > 0 {
+        now.duel.undone == was.duel.undone[dropped..] and now.duel.turn == :russet
+      } else {
+        opponent.choose(was.duel.scene, :silver, skill.turns_ahead) is some(move)
+          and now.duel.undone == [move] + was.duel.undone
+      }
     }
+}
+
+// Each step that shortens the story counts as one take-back, and no other does.
+spec fn is_owned_up_to(was: Contest, now: Contest) -> Bool {
+  is_shorter = now.duel.undone.size < was.duel.undone.size
+  now.assists.take_backs == was.assists.take_backs + Int(is_shorter)
 }
 
 // Saved undos are made again, as far as the first that breaks the rules. The latest is listed
 // first.
-pub fn Contest.resume(opening: Scene, rival: Skill?, saved: [Move]) -> Contest {
+pub fn Contest.resume(opening: Scene, rival: Skill?, saved: [Move], assists: Assists) -> Contest {
   spec dropped = saved.size - result.duel.undone.size
-  claim result.duel.opening == opening and result.rival == rival
+  claim result.duel.opening == opening and result.rival == rival and result.assists == assists
   claim dropped >= 0 and result.duel.undone == saved[dropped..]
   claim if dropped > 0 { not result.duel.allows(saved[dropped - 1]) }
 
@@ -32,7 +51,7 @@ pub fn Contest.resume(opening: Scene, rival: Skill?, saved: [Move]) -> Contest {
     if not resumed.undo(move) { break }
   }
 
-  Contest { duel: resumed, rival }
+  Contest { duel: resumed, assists, rival }
 }
 
 pub fn Contest.is_computers_turn(self) -> Bool { @rival is not none and @duel.turn == :silver }
@@ -56,4 +75,36 @@ pub fn Contest.accept(edit self, reply: Reply) -> Bool {
   }
 
   reply.scene == @duel.scene and @rival == reply.skill and @duel.undo(reply.move)
+}
+
+pub fn Contest.is_by_hand(self, move: Move) -> Bool {
+  @rival is none or move.animal.side == :russet
+}
+
+// Where in the story a person's latest undo is.
+pub fn Contest.latest_by_hand(self) -> Int? {
+  spec computers = if result is some(at) { @duel.undone[..at] } else { @duel.undone[..] }
+  claim if result is some(at) { @rival is none or @duel.undone[at].animal.side == :russet }
+  claim every move in computers { @rival is not none and move.animal.side == :silver }
+
+  @duel.undone.find_where(move => @is_by_hand(move))
+}
+
+// Returns to just before the undo that's at this place in the story, or returns false if no person
+// made one there.
+pub fn Contest.take_back(edit self, at: Int) -> Bool {
+  spec story = old @duel.undone
+  claim result == (0 <= at < story.size and (@rival is none or story[at].animal.side == :russet))
+  claim if result { @duel.undone == story[at + 1..] } else { identical(self, old self) }
+  claim @duel.opening == old @duel.opening
+
+  // It's then the turn of the person who made that undo, and they could make it again.
+  claim if result { @duel.allows(story[at]) and not @is_computers_turn() }
+
+  move = @duel.undone.get(at) else return false
+  if not @is_by_hand(move) { return false }
+  for _ in 0..=at { @duel.take_back() }
+
+  @assists.take_backs += 1
+  true
 }

@@ -4,7 +4,7 @@ import ../night/snowfield
 
 // The first field, once Russet has made an undo.
 fn silver_to_move(rival: Skill?) -> Contest {
-  var contest = Contest.resume(snowfield.opening(1), rival, [])
+  var contest = Contest.resume(snowfield.opening(1), rival, [], Assists {})
   expect contest.undo_by_hand(contest.duel.choices()[0])
   contest
 }
@@ -35,12 +35,44 @@ test "a match that's saved at any point resumes just as it was" {
   while rng.choice(played.choices()) is some(move) {
     expect played.undo(move)
     saved = json.decode<List<Move>>(json.encode(played.undone))
-    expect Contest.resume(played.opening, :cub, saved).duel == played
+    expect Contest.resume(played.opening, :cub, saved, Assists {}).duel == played
   }
 }
 
 test "saved undos are dropped from the first that breaks the rules" {
   played = silver_to_move(none).duel
   (first, second) = (played.undone[0], played.choices()[0])
-  expect Contest.resume(played.opening, none, [second, first, first]).duel == played
+  expect Contest.resume(played.opening, none, [second, first, first], Assists {}).duel == played
+}
+
+test "a take-back from any point of a match returns to just how it was before a person's undo" {
+  rival = each(none, some(Skill.cub))
+  number = each(1, 10, 125)
+  var contest = Contest.resume(snowfield.opening(number), rival, [], Assists {})
+  var past = List<Duel>(), rng = random.new(number)
+  expect contest.latest_by_hand() is none and not contest.take_back(0)
+  while rng.choice(contest.duel.choices()) is some(move) {
+    past.insert(0, contest.duel)
+    if contest.is_computers_turn() {
+      expect contest.accept(reply_to(contest.duel.scene, :cub))
+    } else {
+      expect contest.undo_by_hand(move)
+    }
+
+    for at, then in past {
+      var trial = copy contest
+      if rival is none or then.turn == :russet {
+        expect trial.take_back(at) and trial.duel == then and trial.assists.take_backs == 1
+      } else {
+        expect not trial.take_back(at) and trial == contest
+      }
+    }
+  }
+}
+
+test "an answer to an undo that was taken back is refused" {
+  var contest = silver_to_move(:cub)
+  reply = reply_to(contest.duel.scene, :cub)
+  expect contest.take_back(0) and not contest.accept(reply)
+  expect contest.undo_by_hand(contest.duel.choices()[1]) and not contest.accept(reply)
 }

@@ -7,7 +7,7 @@ import ../picture/poses { Motion }
 import ../rules/duel { Duel, Outcome }
 import ../rules/scene { Move }
 import ../search/opponent { Skill }
-import ./contest { Contest }
+import ./contest { Assists, Contest }
 import ./sounds
 import ./timing
 
@@ -16,7 +16,7 @@ pub data Setup { field: FieldNumber = 1, rival: Skill? = :tracker }
 Setup is Json
 
 // A saved match is restored by making its undos again, so it's held to the same rules.
-data SavedMatch { setup: Setup = Setup {}, undone: List<Move> = [] }
+data SavedMatch { setup: Setup = Setup {}, undone: List<Move> = [], assists: Assists = Assists {} }
 SavedMatch is Json
 
 // A browser has one match, and each tab takes up what another saves.
@@ -27,6 +27,8 @@ pub var setup = Setup {}
 // This is none while a field is being made.
 var contest: Contest? = none
 pub live duel: Duel? = @contest?.duel
+pub live assists = @contest?.assists else Assists {}
+pub live can_take_back = @contest?.latest_by_hand() is not none
 
 // An undo takes effect at once, and the match then waits while it's shown.
 pub var rewinding: Motion? = none
@@ -65,7 +67,7 @@ action open() {
 
   field = kept.setup.field
   opening = await worker.run(() => snowfield.opening(field)) else snowfield.opening(field)
-  @contest = Contest.resume(opening, kept.setup.rival, kept.undone)
+  @contest = Contest.resume(opening, kept.setup.rival, kept.undone, kept.assists)
 }
 
 pub fn undo(move: Move) {
@@ -75,13 +77,27 @@ pub fn undo(move: Move) {
   }
 }
 
+pub fn take_back() {
+  at = @contest?.latest_by_hand() else return
+  if edit @contest is some(contest) and contest.take_back(at) {
+    @rewinding = none
+    save()
+  }
+}
+
 fn show_and_save() {
-  undone = copy @contest?.duel.undone else return
-  @rewinding = Motion { move: undone[0], progress: 1.0 }
+  move = @duel?.undone.first() else return
+  @rewinding = Motion { move, progress: 1.0 }
+  save()
+}
+
+fn save() {
+  played = @contest else return
+  latest = SavedMatch { setup: @setup, undone: played.duel.undone, assists: played.assists }
 
   // A tab that was frozen may not have heard of a newer match, which mustn't be lost.
   known = copy @saved.value
-  @saved.change(it => if it == known { it.undone = copy undone })
+  @saved.change(it => if it == known { it = copy latest })
 }
 
 task show_undo {

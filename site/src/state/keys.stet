@@ -5,13 +5,14 @@ import ../rules/animals { Species }
 import ./game
 import ./picking
 
-pub type Shortcut = pick(Species) | press(offer: Int) | let_go
+pub type Shortcut = pick(Species) | press(offer: Int) | let_go | take_back
 
 pub const standing_commands: List<Command<Shortcut>> = [
   Command { id: Shortcut.pick(:fox), label: "Pick your fox", keys: "f" },
   Command { id: Shortcut.pick(:stoat), label: "Pick your stoat", keys: "s" },
   Command { id: Shortcut.pick(:hare), label: "Pick your next hare", keys: "h" },
   Command { id: Shortcut.let_go, label: "Let go", keys: "escape" },
+  Command { id: Shortcut.take_back, label: "Take back", keys: "backspace" },
 ]
 
 live commands = standing_commands + List.filled_by(picking.offers.size, i => {
@@ -28,6 +29,7 @@ pub fn hear(event: KeyEvent) {
     :pick(species) => pick_next(species)
     :press(offer) => picking.press(:undo(picking.offers[offer].move))
     :let_go => picking.pick(none)
+    :take_back => game.take_back()
   }
 }
 

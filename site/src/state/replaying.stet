@@ -70,7 +70,7 @@ pub fn close() {
   @motion = none
 }
 
-task close_for_a_new_match {
+task close_when_the_match_changes {
   restart on game.duel
 
   close()

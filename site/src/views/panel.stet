@@ -7,10 +7,12 @@ import ./ending { ReplayControls, ReplayLines }
 import ./offers { Offers }
 import ./primer { Primer }
 import ./roster { Roster }
+import ./second_thoughts { SecondThoughts }
 import ./status { Status }
 import ./story_lines { StorySoFar }
 
 pub view Panel(duel: Duel) {
+  <SecondThoughts/>
   <Status duel={duel}/>
   if replaying.showing is some(showing) { <ReplayControls showing={showing}/> }
   for side in Side.all {

@@ -1,0 +1,5 @@
+.second-thoughts {
+  display: grid;
+  grid-template-columns: 1fr 1fr;
+  gap: 7px;
+}
