@@ -2,9 +2,10 @@
 import test_tabs { BoundingBox, BrowserTab, css, wait }
 import ./night/snowfield
 import ./rules/duel { Duel }
+import ./state/contest { Assists }
 import ./views/words
 import ./visitor {
-  Ink, begin_match, ink_at, open_game, random_match, resume, settle, status, story,
+  Ink, begin_match, calm, ink_at, open_game, random_match, resume, settle, status, story, undo,
 }
 
 with test_tabs
@@ -172,7 +173,7 @@ test "the ending fits where the panel leaves the field narrow" {
 
 test "the ending fits the field in windows of every shape" {
   set_time_limit(120s)
-  tab = resume(scripted_match())
+  tab = resume(scripted_match(), assists: each(Assists {}, Assists { take_backs: 100 }))
   for width in [320, 390, 640, 701, 760, 800, 850, 900, 1024, 1400] {
     for height in [360, 480, 520, 600, 700, 900] {
       tab.resize(width, height)
@@ -194,4 +195,26 @@ test "as the true story leaves the dens, each score is the side's animals that a
   }
 
   expect tab.count(css(".home")) == 0
+}
+
+test "a take-back closes any replay, and holds back the true story until the match ends again" {
+  set_time_limit(120s)
+  tab = resume(scripted_match())
+  calm(tab)
+  expect not tab.has_text(css(".ending"), "With")
+  if each(none, "Play it forward", "See what really happened") is some(replay) {
+    tab.click(replay)
+    wait(50ms)
+    expect tab.is_visible("Done")
+    tab.press("backspace")
+  } else {
+    tab.click(css(".ending button", text: "Take back"))
+  }
+
+  wait(1s)
+  expect status(tab) == "Russet's turn. Pick a ringed animal." and story(tab).size == 16
+  expect not tab.is_visible("Done") and not tab.is_visible("See what really happened")
+
+  undo(tab, "Conker the stoat", "Back east")
+  expect tab.is_visible("With 1 take-back.") and tab.is_visible("See what really happened")
 }

@@ -136,9 +136,9 @@ pub fn saved_text(played: Duel, rival: Skill?, field: Int = 1, assists: Assists 
 }
 
 // Opens the page on a saved match.
-pub fn resume(played: Duel, rival: Skill? = none, field: Int = 1) -> BrowserTab {
+pub fn resume(played: Duel, rival: Skill? = none, field: Int = 1, assists: Assists = Assists {}) -> BrowserTab {
   tab = open_game()
-  tab.store(:local, "match", saved_text(played, rival, field))
+  tab.store(:local, "match", saved_text(played, rival, field, assists))
   tab.reload()
   settle()
   tab

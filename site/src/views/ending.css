@@ -4,7 +4,7 @@
   left: 50%;
   display: grid;
   gap: 0.45rem;
-  width: min(22rem, 80%);
+  width: min(24rem, 94%);
   padding: 1.5rem;
   border-radius: 18px;
   background: #fffdfa;
@@ -41,9 +41,13 @@
 }
 
 .again {
-  display: grid;
-  grid-template-columns: 1fr 1fr;
+  display: flex;
   gap: inherit;
+}
+
+.again button {
+  flex: auto;
+  padding-inline: 0;
 }
 
 .controls {
@@ -61,7 +65,16 @@ input {
 @container (max-width: 30rem) {
   .ending {
     gap: 0.3rem;
-    padding: 0.8rem;
+    padding: 0.6rem;
+    font-size: 0.85rem;
+  }
+
+  .ending h2 {
+    font-size: 1.5rem;
+  }
+
+  .ending p {
+    margin-bottom: 0;
   }
 
   .winners {

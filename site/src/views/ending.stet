@@ -5,6 +5,7 @@ import ../state/game { Setup }
 import ../state/replaying { Showing }
 import ./portrait { Portrait }
 import ./story_lines { StoryLines }
+import ./words
 
 pub view Ending(duel: Duel, outcome: Outcome) {
   <section class="ending light">
@@ -19,9 +20,11 @@ pub view Ending(duel: Duel, outcome: Outcome) {
       <h2>"A draw"</h2>
     }
     <p>"Between you, you've told a night of {duel.undone.size.with_noun("move", "moves")}."</p>
+    if words.owning_up(game.assists) is some(sentence) { <p class="assists">{sentence}</p> }
     <button class="primary" autofocus on.click={replaying.show(:ours)}>"Play it forward"</button>
     <button on.click={replaying.show(:truth)}>"See what really happened"</button>
     <div class="again">
+      <button disabled={not game.can_take_back} on.click={game.take_back()}>"Take back"</button>
       <button on.click={game.start(game.setup)}>"Rematch"</button>
       <button on.click={game.start(Setup { ..game.setup, field: game.random_field() })}>
         "Fresh snow"

@@ -5,6 +5,7 @@ import ../rules/grid { Spot }
 import ../rules/scene { Move, Scene }
 import ../search/forecast { Forecast, Setback }
 import ../search/ways { way_home }
+import ../state/contest { Assists }
 
 pub table gait(species: Species) -> Str {
   :fox   => "Trots one to three strides, in a straight line."
@@ -75,4 +76,9 @@ pub fn sentence(move: Move) -> Text {
   if move.victim is some(victim) { return "{name} pounced on {victim.title}." }
   setting_out = if is_den(move.from) { "left the den and " } else { "" }
   "{name} {setting_out}{past_tense(move.animal.species)} {move.prints.size.with_noun("stride", "strides")}."
+}
+
+pub fn owning_up(assists: Assists) -> Text? {
+  if assists.take_backs == 0 { return none }
+  "With {assists.take_backs.with_noun("take-back", "take-backs")}."
 }
