@@ -6,7 +6,7 @@ import ./rules/animals { Animal }
 import ./rules/backward { before }
 import ./rules/duel { Duel }
 import ./rules/scene { Move, Scene }
-import ./search/forecast { Setback, forecasts }
+import ./search/forecast { Retraced, Setback, forecasts, retrace }
 import ./search/ways { way_home }
 import ./views/words
 import ./visitor { begin_match, find_undo, ink_at, open_game, play, settle, undo }
@@ -121,6 +121,16 @@ test "all through a match, each undo's forecast agrees with the counts that foll
     }
 
     expect played.undo(move)
+  }
+}
+
+test "all through a match, each undo keeps the scene and the forecast that it had" {
+  number = each(1, 45, 125, 549)
+  var played = Duel(snowfield.opening(number)), rng = random.new(number), seen = List<Retraced>()
+  while rng.choice(forecasts(played.scene, played.choices())) is some(offer) {
+    seen.insert(0, Retraced { scene: played.scene, forecast: offer })
+    expect played.undo(offer.move)
+    expect retrace(played) == seen
   }
 }
 

@@ -87,7 +87,7 @@ pub fn undo(tab: BrowserTab, animal: Str, route: Str) {
   wait(1400ms)
 }
 
-pub fn story(tab: BrowserTab) -> List<Text> { tab.texts(css(".story li:not(.dawn)")) }
+pub fn story(tab: BrowserTab) -> List<Text> { tab.texts(css(".story .sentence")) }
 
 // The rival is "cub", "tracker", "elder" or "friend".
 pub fn begin_match(tab: BrowserTab, rival: Str, field: Int) {

@@ -1,8 +1,10 @@
 // What an undo would do to everyone's way home.
 import ../rules/animals { Animal }
 import ../rules/backward { before, can_undo }
+import ../rules/duel { Duel }
 import ../rules/grid { Print }
 import ../rules/scene { Move, Scene }
+import ../rules/story { leads_to }
 import ./ways { leads_home, left_alone, way_home }
 
 part proofs/forecast
@@ -71,6 +73,27 @@ pub fn forecasts(scene: Scene, moves: [Move]) -> List<Forecast> {
   })
 
   moves.map(move => forecast(scene, move, old_ways))
+}
+
+// An undo that has been made, and the scene that it was made in.
+pub data Retraced { scene: Scene, forecast: Forecast }
+
+// A match's undos in the order of its story, each with the forecast that it had at the time.
+pub fn retrace(duel: Duel) -> List<Retraced> {
+  claim result.size == duel.undone.size
+  claim every at, past in result {
+    past.forecast.move == duel.undone[at]
+      and leads_to(past.scene, duel.undone[at + 1..], duel.opening)
+      and comes_true(past.scene, past.forecast)
+  }
+
+  var earlier = duel, found = List<Retraced>()
+  for move in duel.undone {
+    earlier.take_back()
+    found.push(Retraced { scene: earlier.scene, forecast: forecasts(earlier.scene, [move])[0] })
+  }
+
+  found
 }
 
 fn forecast(scene: Scene, move: Move, old_ways: [List<Move>?]) -> Forecast {

@@ -6,6 +6,7 @@ import ../night/snowfield { FieldNumber }
 import ../picture/poses { Motion }
 import ../rules/duel { Duel, Outcome }
 import ../rules/scene { Move }
+import ../search/forecast { Retraced, retrace }
 import ../search/opponent { Skill }
 import ./contest { Assists, Contest }
 import ./sounds
@@ -27,6 +28,7 @@ pub var setup = Setup {}
 // This is none while a field is being made.
 var contest: Contest? = none
 pub live duel: Duel? = @contest?.duel
+pub live retraced: List<Retraced> = if @duel is some(duel) { retrace(duel) } else { [] }
 pub live assists = @contest?.assists else Assists {}
 pub live can_take_back = @contest?.latest_by_hand() is not none
 

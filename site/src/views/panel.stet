@@ -26,7 +26,7 @@ pub view Panel(duel: Duel) {
     } else if duel.undone.is_empty() {
       <Primer/>
     } else {
-      <StorySoFar moves={duel.undone}/>
+      <StorySoFar/>
     }
   </div>
 }

@@ -12,6 +12,13 @@ li {
   border-left: 3px solid var(--side, transparent);
 }
 
+.hindrance {
+  color: var(--side);
+  font-family: var(--font-sans);
+  font-size: 0.8rem;
+  white-space: nowrap;
+}
+
 .dawn {
   color: var(--quiet);
   font-style: italic;

@@ -1,19 +1,38 @@
 // A story's moves, in the order that they happened.
 import ../rules/scene { Move }
+import ../search/forecast { Forecast }
+import ../state/game
 import ./words
 
-pub view StorySoFar(moves: [Move]) {
+pub view StorySoFar() {
   <h2>"The story so far"</h2>
   <p>"Each undo adds a line to its beginning."</p>
-  <StoryLines moves={moves} told={moves.size}/>
+  <ol class="story">
+    for at, past in game.retraced key game.retraced.size - at {
+      <li class={past.forecast.move.animal.side.name}><Line undo={past.forecast}/></li>
+    }
+    <Dawn/>
+  </ol>
+}
+
+view Line(undo: Forecast) {
+  <span class="sentence">{words.sentence(undo.move)}</span>
+  for hindered in undo.setbacks key hindered.animal {
+    " "
+    <small class="hindrance {hindered.animal.side.name}">{words.setback(hindered)}</small>
+  }
 }
 
 // The lines that a replay hasn't reached are dimmed.
 pub view StoryLines(moves: [Move], told: Int) {
   <ol class="story">
     for i, move in moves key i {
-      <li class={move.animal.side.name} class.untold={i >= told}>{words.sentence(move)}</li>
+      <li class="sentence {move.animal.side.name}" class.untold={i >= told}>{words.sentence(move)}</li>
     }
-    <li class="dawn">"And then it was dawn."</li>
+    <Dawn/>
   </ol>
+}
+
+view Dawn() {
+  <li class="dawn">"And then it was dawn."</li>
 }
