@@ -82,3 +82,11 @@ test "an undo lifts its prints as the animal reaches them" {
   wait(500ms)
   expect ink_at(tab, -1.56, 1.03) == :bare
 }
+
+test "an undo of Russet's leaves its outline in Russet's color" {
+  set_time_limit(120s)
+  tab = open_game()
+  expect ink_at(tab, -0.575, 1.15) == :bare
+  undo(tab, "Ember the fox", "Back west, 2 strides")
+  expect ink_at(tab, -0.575, 1.15) == :russet
+}

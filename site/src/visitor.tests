@@ -122,7 +122,12 @@ pub fn random_match(is_wanted: fn(Duel) -> Bool) -> Duel {
   played
 }
 
-pub fn saved_text(played: Duel, rival: Skill?, field: Int = 1, assists: Assists = Assists {}) -> Text {
+pub fn saved_text(
+  played: Duel,
+  rival: Skill?,
+  field: Int = 1,
+  assists: Assists = Assists {},
+) -> Text {
   name = if rival is some(skill) { "\"{skill.name}\"" } else { "null" }
   `{"setup":{"field":`
     + "{field}"
@@ -136,7 +141,12 @@ pub fn saved_text(played: Duel, rival: Skill?, field: Int = 1, assists: Assists 
 }
 
 // Opens the page on a saved match.
-pub fn resume(played: Duel, rival: Skill? = none, field: Int = 1, assists: Assists = Assists {}) -> BrowserTab {
+pub fn resume(
+  played: Duel,
+  rival: Skill? = none,
+  field: Int = 1,
+  assists: Assists = Assists {},
+) -> BrowserTab {
   tab = open_game()
   tab.store(:local, "match", saved_text(played, rival, field, assists))
   tab.reload()

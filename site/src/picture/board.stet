@@ -15,6 +15,7 @@ import ./tracks
 pub data Tableau {
   scene: Scene,
   motion: Motion? = none,
+  latest: Move? = none,
   ready: List<Animal> = [],
   picked: Animal? = none,
   offers: List<Forecast> = [],
@@ -26,6 +27,7 @@ pub data Tableau {
 const ghost_opacity = 0.4
 
 pub fn draw(pen: Pen, tableau: Tableau, seconds: F64) {
+  if tableau.latest is some(move) { hints.draw_hollow(pen, move, 0.5) }
   hints.draw_way(pen, tableau.way, seconds)
   tracks.draw_all(pen, tableau.scene, tableau.offers.flat_map(offer => offer.move.prints))
   for offer in tableau.offers {

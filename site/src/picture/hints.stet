@@ -44,6 +44,28 @@ pub fn draw_way(pen: Pen, way: [Move], seconds: F64) {
   }
 }
 
+// The hollow that an undo leaves, with neither the paws of a trail nor the dashes of a way home.
+// Its middle is rubbed out, so it has to be drawn before anything else.
+pub fn draw_hollow(pen: Pen, move: Move, opacity: F64) {
+  pen.save()
+  pen.line_cap = :round
+  pen.line_join = :round
+  trace_hollow(pen, move, side_color(move.animal.side, opacity), 30.0)
+  pen.global_composite_operation = :destination_out
+  trace_hollow(pen, move, "#000", 23.0)
+  pen.restore()
+}
+
+fn trace_hollow(pen: Pen, move: Move, color: Str, width: F64) {
+  start = point_of(move.to)
+  pen.begin_path()
+  pen.move_to(start.x, start.y)
+  trace_backward(pen, move)
+  pen.stroke_style = color
+  pen.line_width = width
+  pen.stroke()
+}
+
 fn trace_backward(pen: Pen, move: Move) {
   if move.victim is not none {
     from = point_of(move.from)

@@ -48,6 +48,7 @@ fn tableau() -> Tableau? {
   Tableau {
     scene: duel.scene,
     motion: game.rewinding,
+    latest: duel.undone.first(),
     ready: game.choices.map(move => move.animal),
     picked: picking.picked,
     offers: picking.offers,

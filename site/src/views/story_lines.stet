@@ -27,7 +27,9 @@ view Line(undo: Forecast) {
 pub view StoryLines(moves: [Move], told: Int) {
   <ol class="story">
     for i, move in moves key i {
-      <li class="sentence {move.animal.side.name}" class.untold={i >= told}>{words.sentence(move)}</li>
+      <li class="sentence {move.animal.side.name}" class.untold={i >= told}>
+        {words.sentence(move)}
+      </li>
     }
     <Dawn/>
   </ol>
