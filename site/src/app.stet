@@ -18,10 +18,13 @@ view Page() {
   var is_helping = false
 
   <main class="dark" on.keydown={keys.hear(event)}>
-    <header class="masthead"><h1>"Back Along the Footprints"</h1></header>
+    <header id="top" class="masthead"><h1>"Back Along the Footprints"</h1></header>
     <div class="stage">
       <Field/>
-      if game.duel is some(duel) and game.outcome is some(outcome) and replaying.showing is none {
+      if game.duel is some(duel)
+          and game.outcome is some(outcome)
+          and replaying.showing is none
+          and game.looking_at is none {
         <Ending duel={duel} outcome={outcome}/>
       }
     </div>

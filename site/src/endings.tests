@@ -218,3 +218,19 @@ test "a take-back closes any replay, and holds back the true story until the mat
   undo(tab, "Conker the stoat", "Back east")
   expect tab.is_visible("With 1 take-back.") and tab.is_visible("See what really happened")
 }
+
+test "the ending is out of the way while looking back, and a friend's undo can be played from" {
+  set_time_limit(120s)
+  tab = resume(scripted_match())
+  second_line = css(".story li:nth-child(2) button")
+  tab.click(second_line)
+  expect status(tab) == "Undo 16 of 17" and tab.count(css(".ending")) == 0
+  expect tab.texts(css(".score")) == ["2 of 3 home", "1 of 3 home"]
+  tab.press("escape")
+  expect tab.is_visible("Russet wins")
+
+  tab.click(second_line)
+  tab.click("Play from here")
+  expect status(tab) == "Silver's turn. Pick a ringed animal." and story(tab).size == 15
+  expect not tab.is_visible("See what really happened")
+}

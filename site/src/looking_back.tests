@@ -1,8 +1,11 @@
 // What the story says of each undo, and looking back at one.
-import test_tabs { BrowserTab, css }
+import test_tabs { BrowserTab, css, wait }
 import ./rules/animals { Animal }
 import ./rules/duel { Duel }
-import ./visitor { board, ink_at, match_of, pixel_of, resume, settle }
+import ./visitor {
+  board, calm, has_story_of, ink_at, match_of, open_game, picture, pixel_of, resume, settle,
+  standing, status, story,
+}
 
 with test_tabs
 
@@ -50,4 +53,107 @@ test "the latest undo is a faint outline in its side's color, even after a reloa
   settle()
   expect is_faint(tab, -0.575, 0.15, :silver)
   expect not is_faint(tab, -0.354, -0.5, :silver)
+}
+
+// The lines are counted from the top.
+fn line(number: Int) -> Text { css(".story li:nth-child({number}) button") }
+
+fn route(tab: BrowserTab) -> Text { tab.texts(css(".looking-back .route")).join("") }
+
+test "a line shows the scene before its undo, and looking changes nothing" {
+  set_time_limit(120s)
+  tab = open_cutting_match()
+  tab.set_reduced_motion(true)
+  settle()
+  (now, saved) = (picture(tab), tab.stored(:local, "match"))
+  tab.click(line(3))
+  settle()
+  expect status(tab) == "Undo 2 of 4" and route(tab) == "Back north-east, west"
+  expect standing(tab, :ember) == "3 to go" and not tab.is_visible("Play from here")
+
+  // The prints that Birch erased later are back, and the undo that's looked at is outlined.
+  expect ink_at(tab, -0.5, -0.5) != :bare and ink_at(tab, -0.354, -0.5) != :silver
+  expect ink_at(tab, -0.575, 0.15) == :silver
+
+  tab.press("escape")
+  tab.hover(css("h1"))
+  settle()
+  expect standing(tab, :ember) == "cut off" and standing(tab, :hazel) == "cut off"
+  expect status(tab) == "Your turn. Pick a ringed animal."
+  expect picture(tab) == now and tab.stored(:local, "match") == saved
+}
+
+test "the arrows step through the undos, and stop at the ends" {
+  set_time_limit(120s)
+  tab = open_cutting_match()
+  tab.press("left")
+  expect status(tab) == "Your turn. Pick a ringed animal."
+  tab.press_in(line(3), "enter")
+  steps = [("left", 1), ("left", 1), ("right", 2), ("right", 3), ("right", 4), ("right", 4)]
+  routes = [
+    "Back north-east, east, south-west",
+    "Back north-east, west",
+    "Back south-west, west, north-west",
+    "Back north-east, 2 strides",
+  ]
+  for (key, number) in steps {
+    tab.press(key)
+    expect status(tab) == "Undo {number} of 4" and route(tab) == routes[number - 1]
+    expect tab.is_visible("Play from here") == (number % 2 == 1)
+    expect tab.attribute(line(5 - number), "aria-current") == "true"
+  }
+
+  tab.click("The undo before")
+  expect status(tab) == "Undo 3 of 4"
+  tab.click("The undo after")
+  expect status(tab) == "Undo 4 of 4"
+  tab.click("Back to now")
+  expect status(tab) == "Your turn. Pick a ringed animal."
+}
+
+test "while looking back, an animal shows the way that it had, but can't be moved" {
+  set_time_limit(120s)
+  tab = open_cutting_match()
+  tab.click(line(2))
+  tab.click("Hazel the hare")
+  settle()
+
+  // Hazel is cut off now, but then its way home began with a bound to (0, -1).
+  expect ink_at(tab, 0.0, -1.0) == :russet and tab.count(css(".ready, .offers")) == 0
+  for key in ["s", "1", "1"] { tab.press(key) }
+
+  expect status(tab) == "Undo 3 of 4" and has_story_of(tab, cutting_match())
+}
+
+test "playing from a person's undo is one take-back, however many undos it drops" {
+  set_time_limit(120s)
+  (number, left) = each((2, 2), (4, 0))
+  tab = open_cutting_match()
+  tab.click(line(number))
+  tab.click("Play from here")
+  expect story(tab).size == left and status(tab) == "Your turn. Pick a ringed animal."
+  expect tab.stored(:local, "match")?.contains(`"take_backs":1`) == true
+}
+
+test "looking back ends when the computer answers, in each tab" {
+  set_time_limit(120s)
+  tabs = [open_game(), open_game()]
+  for tab in tabs { calm(tab) }
+
+  tabs[0].click("Ember the fox")
+  tabs[0].click(css(".route", text: "Back west, 3 strides"))
+  wait(100ms)
+  for tab in tabs { tab.click(line(1)) }
+
+  expect tabs.all(tab => status(tab) == "Undo 1 of 1")
+  wait(3s)
+  expect tabs.all(tab => status(tab) == "Your turn. Pick a ringed animal." and story(tab).size == 2)
+}
+
+test "a double click on an undo doesn't go on to look back" {
+  set_time_limit(120s)
+  tab = open_cutting_match()
+  tab.click("Conker the stoat")
+  tab.double_click(css("li:nth-child(2) .route"))
+  expect story(tab).size == 5 and status(tab) == "Conker walks back…"
 }

@@ -12,10 +12,12 @@ import ./targets
 import ./tracks
 
 // While a move is being shown, the scene is the earlier one, whichever way time is running.
+// `latest` is the undo that led to the scene, and `next` is the one that followed a past scene.
 pub data Tableau {
   scene: Scene,
   motion: Motion? = none,
   latest: Move? = none,
+  next: Forecast? = none,
   ready: List<Animal> = [],
   picked: Animal? = none,
   offers: List<Forecast> = [],
@@ -28,10 +30,12 @@ const ghost_opacity = 0.4
 
 pub fn draw(pen: Pen, tableau: Tableau, seconds: F64) {
   if tableau.latest is some(move) { hints.draw_hollow(pen, move, 0.5) }
+  if tableau.next is some(next) { hints.draw_hollow(pen, next.move, 1.0) }
   hints.draw_way(pen, tableau.way, seconds)
-  tracks.draw_all(pen, tableau.scene, tableau.offers.flat_map(offer => offer.move.prints))
-  for offer in tableau.offers {
-    hints.draw_reading(pen, offer.move, tableau.preview == offer)
+  readings = if tableau.next is some(next) { [next] } else { tableau.offers }
+  tracks.draw_all(pen, tableau.scene, readings.flat_map(reading => reading.move.prints))
+  for reading in readings {
+    hints.draw_reading(pen, reading.move, tableau.preview == reading)
   }
 
   if tableau.motion is some(motion) { draw_fresh_marks(pen, motion) }
@@ -62,7 +66,7 @@ fn draw_markers(pen: Pen, tableau: Tableau) {
     )
   }
 
-  preview = tableau.preview else return
+  preview = tableau.preview else tableau.next else return
   for setback in preview.setbacks {
     hints.draw_setback(pen, setback, point_of(tableau.scene.place(setback.animal).spot))
   }

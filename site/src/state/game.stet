@@ -5,7 +5,7 @@ import worker
 import ../night/snowfield { FieldNumber }
 import ../picture/poses { Motion }
 import ../rules/duel { Duel, Outcome }
-import ../rules/scene { Move }
+import ../rules/scene { Move, Scene }
 import ../search/forecast { Retraced, retrace }
 import ../search/opponent { Skill }
 import ./contest { Assists, Contest }
@@ -35,6 +35,14 @@ pub live can_take_back = @contest?.latest_by_hand() is not none
 // An undo takes effect at once, and the match then waits while it's shown.
 pub var rewinding: Motion? = none
 
+// The place in the story of the undo that's being looked back at. The latest is at 0.
+pub var looking_at: Int? = none
+pub live looked_at: Retraced? = if @looking_at is some(at) { @retraced.get(at) } else { none }
+pub live shown_scene: Scene? = if @looked_at is some(past) { past.scene } else { @duel?.scene }
+
+pub live can_play_from_here =
+  @looked_at is some(past) and @contest?.is_by_hand(past.forecast.move) == true
+
 // This is the match, except while an undo is being shown.
 live at_rest: Contest? = if @rewinding is none { @contest } else { none }
 
@@ -43,7 +51,9 @@ pub live outcome: Outcome? = @at_rest?.duel.outcome()
 pub live is_computers_turn = @at_rest?.is_computers_turn() == true and @outcome is none
 
 // The undos that a person may make now.
-pub live choices: List<Move> = if @at_rest is some(contest) and not @is_computers_turn {
+pub live choices: List<Move> = if @at_rest is some(contest)
+    and not @is_computers_turn
+    and @looking_at is none {
   contest.duel.choices()
 } else {
   []
@@ -79,8 +89,25 @@ pub fn undo(move: Move) {
   }
 }
 
-pub fn take_back() {
-  at = @contest?.latest_by_hand() else return
+// There's nothing to look at beyond either end of the story.
+pub fn look_at(at: Int) {
+  if 0 <= at < @retraced.size { @looking_at = at }
+}
+
+pub fn step_to_earlier() { look_at((@looking_at else return) + 1) }
+pub fn step_to_later() { look_at((@looking_at else return) - 1) }
+pub fn stop_looking() { @looking_at = none }
+
+task stop_looking_when_the_match_changes {
+  restart on @duel
+
+  stop_looking()
+}
+
+pub fn take_back() { return_to(@contest?.latest_by_hand() else return) }
+pub fn play_from_here() { return_to(@looking_at else return) }
+
+fn return_to(at: Int) {
   if edit @contest is some(contest) and contest.take_back(at) {
     @rewinding = none
     save()

@@ -5,7 +5,14 @@ import ../rules/animals { Species }
 import ./game
 import ./picking
 
-pub type Shortcut = pick(Species) | press(offer: Int) | let_go | take_back
+pub type Shortcut =
+  | pick(Species)
+  | press(offer: Int)
+  | let_go
+  | take_back
+  | earlier
+  | later
+  | back_to_now
 
 pub const standing_commands: List<Command<Shortcut>> = [
   Command { id: Shortcut.pick(:fox), label: "Pick your fox", keys: "f" },
@@ -15,7 +22,20 @@ pub const standing_commands: List<Command<Shortcut>> = [
   Command { id: Shortcut.take_back, label: "Take back", keys: "backspace" },
 ]
 
-live commands = standing_commands + List.filled_by(picking.offers.size, i => {
+pub const looking_commands: List<Command<Shortcut>> = [
+  Command { id: Shortcut.earlier, label: "The undo before", keys: "left" },
+  Command { id: Shortcut.later, label: "The undo after", keys: "right" },
+  Command { id: Shortcut.back_to_now, label: "Back to now", keys: "escape" },
+]
+
+// The first command that wants a key gets it.
+live commands = if game.looking_at is none {
+  standing_commands + @marker_commands
+} else {
+  looking_commands + standing_commands
+}
+
+live marker_commands = List.filled_by(picking.offers.size, i => {
   label = marker_labels[i]
   Command { id: Shortcut.press(i), label: "Marker {label}", keys: label.lower_ascii() }
 })
@@ -30,6 +50,9 @@ pub fn hear(event: KeyEvent) {
     :press(offer) => picking.press(:undo(picking.offers[offer].move))
     :let_go => picking.pick(none)
     :take_back => game.take_back()
+    :earlier => game.step_to_earlier()
+    :later => game.step_to_later()
+    :back_to_now => game.stop_looking()
   }
 }
 

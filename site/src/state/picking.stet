@@ -11,6 +11,9 @@ import ./game
 pub var picked: Animal? = none
 pub var pointed: Target? = none
 
+// Once the match is over, there are only ways home to see in the scenes before its end.
+live can_pick = game.outcome is none or game.looking_at is not none
+
 pub live offers = list_offers()
 pub live preview: Forecast? = @offers.first_where(offer => @pointed == :undo(offer.move))
 pub live shown_way = find_shown_way()
@@ -27,22 +30,21 @@ fn list_offers() -> List<Forecast> {
 
 fn find_shown_way() -> List<Move> {
   if @preview is some(offer) { return [offer.move] + (offer.way else []) }
-  duel = game.duel else return []
+  scene = game.shown_scene else return []
   animal = if @pointed is some(:animal(hovered)) { hovered } else { @picked else return [] }
-  ways.way_home(duel.scene, animal) else []
+  ways.way_home(scene, animal) else []
 }
 
 pub fn pick(animal: Animal?) {
-  @picked = if game.outcome is none { animal } else { none }
+  @picked = if @can_pick { animal } else { none }
   @pointed = none
 }
 
 pub fn point_to(target: Target?) { @pointed = target }
 
 pub fn target_at(at: Point) -> Target? {
-  if game.outcome is not none { return none }
-  duel = try game.duel
-  targets.target_at(at, duel.scene, @offers.map(offer => offer.move))
+  if not @can_pick { return none }
+  targets.target_at(at, try game.shown_scene, @offers.map(offer => offer.move))
 }
 
 // With nothing hovering, a first tap on a marker shows the undo and a second makes it.
@@ -54,8 +56,9 @@ pub fn press(target: Target?) {
   }
 }
 
-task forget_after_each_undo {
-  restart on game.duel
+// An animal stays picked from one past scene to the next, to show what became of its way.
+task forget_when_the_scene_is_left {
+  restart on game.duel, game.looking_at is none
 
   pick(none)
 }

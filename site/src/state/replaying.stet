@@ -70,8 +70,9 @@ pub fn close() {
   @motion = none
 }
 
+// Looking back can begin while the true story is still being fetched.
 task close_when_the_match_changes {
-  restart on game.duel
+  restart on game.duel, game.looking_at
 
   close()
 }

@@ -12,7 +12,7 @@ import ../state/replaying
 import ../state/timing
 
 live darkness = if game.duel is some(duel) {
-  weather.darkness(replaying.scene else duel.scene, duel.opening)
+  weather.darkness(replaying.scene else game.shown_scene else duel.scene, duel.opening)
 } else {
   0.0
 }
@@ -44,6 +44,15 @@ fn target_of(event: PointerEvent) -> Target? {
 
 fn tableau() -> Tableau? {
   if replaying.scene is some(scene) { return Tableau { scene, motion: replaying.motion } }
+  if game.looked_at is some(past) {
+    return Tableau {
+      scene: past.scene,
+      next: past.forecast,
+      picked: picking.picked,
+      way: picking.shown_way,
+    }
+  }
+
   duel = try game.duel
   Tableau {
     scene: duel.scene,

@@ -1,9 +1,11 @@
 // What stands beside the field during a match.
 import ../rules/animals { Side }
 import ../rules/duel { Duel }
+import ../state/game
 import ../state/picking
 import ../state/replaying
 import ./ending { ReplayControls, ReplayLines }
+import ./looking_back { LookingBack }
 import ./offers { Offers }
 import ./primer { Primer }
 import ./roster { Roster }
@@ -15,13 +17,14 @@ pub view Panel(duel: Duel) {
   <SecondThoughts/>
   <Status duel={duel}/>
   if replaying.showing is some(showing) { <ReplayControls showing={showing}/> }
+  if game.looked_at is some(past) { <LookingBack undo={past.forecast.move}/> }
   for side in Side.all {
-    <Roster side={side} scene={replaying.scene else duel.scene}/>
+    <Roster side={side} scene={replaying.scene else game.shown_scene else duel.scene}/>
   }
   <div id="details" class="details">
     if replaying.showing is some(showing) {
       <ReplayLines showing={showing}/>
-    } else if picking.picked is some(animal) {
+    } else if picking.picked is some(animal) and game.looking_at is none {
       <Offers animal={animal} scene={duel.scene}/>
     } else if duel.undone.is_empty() {
       <Primer/>

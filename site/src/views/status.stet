@@ -14,6 +14,7 @@ fn headline(duel: Duel) -> Text {
     return "{showing.played} of {showing.story.moves.size} moves played."
   }
 
+  if game.looking_at is some(at) { return "Undo {duel.undone.size - at} of {duel.undone.size}" }
   if game.rewinding?.move is some(move) {
     victim = move.victim else return "{move.animal.title} walks back…"
     return "{move.animal.title} undoes a pounce. {victim.title} is back!"

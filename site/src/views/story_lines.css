@@ -12,6 +12,32 @@ li {
   border-left: 3px solid var(--side, transparent);
 }
 
+/* This reaches back to its line's colored edge. */
+button {
+  display: block;
+  width: calc(100% + 0.6rem);
+  margin-left: -0.6rem;
+  padding: 0.15rem 0.3rem 0.15rem 0.6rem;
+  border-radius: 0 6px 6px 0;
+  outline-offset: -2px;
+  font: inherit;
+  text-align: start;
+}
+
+button:hover {
+  background: #ffffff0f;
+}
+
+button[aria-current="true"] {
+  background: #ffffff24;
+}
+
+@media (pointer: coarse) {
+  button {
+    padding-block: 0.5rem;
+  }
+}
+
 .hindrance {
   color: var(--side);
   font-family: var(--font-sans);

@@ -6,21 +6,30 @@ import ./words
 
 pub view StorySoFar() {
   <h2>"The story so far"</h2>
-  <p>"Each undo adds a line to its beginning."</p>
+  <p>"Each undo adds a line to its beginning. Press one to look back."</p>
   <ol class="story">
     for at, past in game.retraced key game.retraced.size - at {
-      <li class={past.forecast.move.animal.side.name}><Line undo={past.forecast}/></li>
+      <li class={past.forecast.move.animal.side.name}>
+        <Line undo={past.forecast} at={at}/>
+      </li>
     }
     <Dawn/>
   </ol>
 }
 
-view Line(undo: Forecast) {
-  <span class="sentence">{words.sentence(undo.move)}</span>
-  for hindered in undo.setbacks key hindered.animal {
-    " "
-    <small class="hindrance {hindered.animal.side.name}">{words.setback(hindered)}</small>
-  }
+view Line(undo: Forecast, at: Int) {
+  <button
+    id="line-{at}"
+    class="plain"
+    aria-current={game.looking_at == at}
+    on.click={game.look_at(at)}
+  >
+    <span class="sentence">{words.sentence(undo.move)}</span>
+    for hindered in undo.setbacks key hindered.animal {
+      " "
+      <small class="hindrance {hindered.animal.side.name}">{words.setback(hindered)}</small>
+    }
+  </button>
 }
 
 // The lines that a replay hasn't reached are dimmed.

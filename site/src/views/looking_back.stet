@@ -1,0 +1,34 @@
+// The undo that's being looked back at, and the ways to go on from it.
+import icons { Icon }
+import ../rules/scene { Move }
+import ../state/game
+import ./words
+
+pub view LookingBack(undo: Move) {
+  // Where the story scrolls by itself, this follows its line. Where the whole page scrolls, as on a
+  // phone, it's the snow that has to be seen.
+  task keep_in_view {
+    restart on game.looking_at
+
+    Window.scroll_into_view("line-{game.looking_at else return}")
+    Window.scroll_into_view("top")
+  }
+
+  <section class="looking-back {undo.animal.side.name}" aria-label="Looking back">
+    <p aria-live="polite">
+      <b>{undo.animal.title}</b> " " <span class="route">{words.route(undo)}</span>
+    </p>
+    <div class="controls">
+      <button class="icon" aria-label="The undo before" on.click={game.step_to_earlier()}>
+        <Icon name={icons.chevron_left}/>
+      </button>
+      <button class="icon" aria-label="The undo after" on.click={game.step_to_later()}>
+        <Icon name={icons.chevron_right}/>
+      </button>
+      <button on.click={game.stop_looking()}>"Back to now"</button>
+      if game.can_play_from_here {
+        <button on.click={game.play_from_here()}>"Play from here"</button>
+      }
+    </div>
+  </section>
+}
