@@ -173,7 +173,7 @@ test "the ending fits where the panel leaves the field narrow" {
 
 test "the ending fits the field in windows of every shape" {
   set_time_limit(120s)
-  tab = resume(scripted_match(), assists: each(Assists {}, Assists { take_backs: 100 }))
+  tab = resume(scripted_match(), assists: each(Assists {}, Assists { take_backs: 100, hints: 100 }))
   for width in [320, 390, 640, 701, 760, 800, 850, 900, 1024, 1400] {
     for height in [360, 480, 520, 600, 700, 900] {
       tab.resize(width, height)

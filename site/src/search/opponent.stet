@@ -36,6 +36,20 @@ pub fn reply(scene: Scene, skill: Skill) -> Reply? {
   Reply { scene, skill, move: try choose(scene, :silver, skill.turns_ahead) }
 }
 
+// The Elder's undo for either side, with the scene that it was worked out from. No other module can
+// make one.
+pub type Hint { pub readonly scene: Scene, pub readonly move: Move }
+  claim choose(@scene, @move.animal.side, Skill.elder.turns_ahead) == @move
+
+pub fn hint(scene: Scene, side: Side) -> Hint? {
+  claim (result is none) == not has_an_undo(scene, side)
+  claim if result is some(made) {
+    made.scene == scene and made.move.animal.side == side and can_undo(scene, made.move)
+  }
+
+  Hint { scene, move: try choose(scene, side, Skill.elder.turns_ahead) }
+}
+
 spec fn is_dead_end(scene: Scene, move: Move) -> Bool {
   not any way: List<Move> { leads_home(before(scene, move), move.animal, way) }
 }

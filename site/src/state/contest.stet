@@ -3,11 +3,16 @@
 import json { Json }
 import ../rules/duel { Duel }
 import ../rules/scene { Move, Scene }
-import ../search/opponent { Reply, Skill }
+import ../search/opponent { Hint, Reply, Skill }
 
-// What the players own up to at the end.
-pub data Assists { take_backs: Size = 0 }
+// What the players own up to at the end. `is_hinted` says that a hint has been shown since the
+// latest undo or take-back.
+pub data Assists { take_backs: Size = 0, hints: Size = 0, is_hinted: Bool = false }
 Assists is Json
+
+pub fn Assists.with_hint(self) -> Assists {
+  if @is_hinted { self } else { Assists { ..self, hints: @hints + 1, is_hinted: true } }
+}
 
 // With no rival, two people share the screen.
 pub type Contest { pub readonly duel: Duel, pub readonly assists: Assists, rival: Skill? }
@@ -30,10 +35,15 @@ spec fn is_fair_step(was: Contest, now: Contest) -> Bool {
     }
 }
 
-// Each step that shortens the story counts as one take-back, and no other does.
+// Each step that shortens the story counts as one take-back, and no other does. A step that changes
+// the match counts no hint and lets the next one count, and none lowers the count.
 spec fn is_owned_up_to(was: Contest, now: Contest) -> Bool {
   is_shorter = now.duel.undone.size < was.duel.undone.size
   now.assists.take_backs == was.assists.take_backs + Int(is_shorter)
+    and now.assists.hints >= was.assists.hints
+    and if now.duel != was.duel {
+      now.assists.hints == was.assists.hints and not now.assists.is_hinted
+    }
 }
 
 // Saved undos are made again, as far as the first that breaks the rules. The latest is listed
@@ -61,7 +71,9 @@ pub fn Contest.undo_by_hand(edit self, move: Move) -> Bool {
   claim result == ((old @duel).allows(move) and (@rival is none or move.animal.side == :russet))
   claim if result { @duel.undone == [move] + old @duel.undone } else { identical(self, old self) }
 
-  not @is_computers_turn() and @duel.undo(move)
+  if @is_computers_turn() or not @duel.undo(move) { return false }
+  @assists.is_hinted = false
+  true
 }
 
 // Returns false if the reply was worked out for another scene or skill, or comes out of turn.
@@ -74,7 +86,28 @@ pub fn Contest.accept(edit self, reply: Reply) -> Bool {
     identical(self, old self)
   }
 
-  reply.scene == @duel.scene and @rival == reply.skill and @duel.undo(reply.move)
+  if reply.scene != @duel.scene or @rival != reply.skill { return false }
+  if not @duel.undo(reply.move) { return false }
+  @assists.is_hinted = false
+  true
+}
+
+// Counts a hint that's about to be shown. Returns false if it was worked out for another scene, or
+// isn't an undo that a person could make now.
+pub fn Contest.accept_hint(edit self, hint: Hint) -> Bool {
+  spec is_for_a_person = (old @rival) is none or hint.move.animal.side == :russet
+  claim result == (hint.scene == @duel.scene and @duel.allows(hint.move) and is_for_a_person)
+  claim @duel == old @duel
+  claim if result {
+    @assists.is_hinted and @assists.hints == old @assists.hints + Int(not old @assists.is_hinted)
+  } else {
+    identical(self, old self)
+  }
+
+  if hint.scene != @duel.scene or @is_computers_turn() { return false }
+  if not @duel.choices().has(hint.move) { return false }
+  @assists = @assists.with_hint()
+  true
 }
 
 pub fn Contest.is_by_hand(self, move: Move) -> Bool {
@@ -106,5 +139,6 @@ pub fn Contest.take_back(edit self, at: Int) -> Bool {
   for _ in 0..=at { @duel.take_back() }
 
   @assists.take_backs += 1
+  @assists.is_hinted = false
   true
 }

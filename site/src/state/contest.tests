@@ -1,6 +1,7 @@
 import json
 import random
 import ../night/snowfield
+import ../rules/animals { Side }
 
 // The first field, once Russet has made an undo.
 fn silver_to_move(rival: Skill?) -> Contest {
@@ -75,4 +76,29 @@ test "an answer to an undo that was taken back is refused" {
   reply = reply_to(contest.duel.scene, :cub)
   expect contest.take_back(0) and not contest.accept(reply)
   expect contest.undo_by_hand(contest.duel.choices()[1]) and not contest.accept(reply)
+}
+
+fn hint_for(scene: Scene, side: Side) -> Hint {
+  opponent.hint(scene, side) else panic("that side has an undo")
+}
+
+test "a hint is only for the present scene, and for a person whose turn it is" {
+  set_time_limit(120s)
+  rival = each(none, some(Skill.cub))
+  var contest = silver_to_move(rival)
+  expect not contest.accept_hint(hint_for(contest.duel.opening, :silver))
+  expect not contest.accept_hint(hint_for(contest.duel.scene, :russet))
+  expect contest.assists == Assists {}
+  expect contest.accept_hint(hint_for(contest.duel.scene, :silver)) == (rival is none)
+}
+
+test "a hint counts once, until the next undo or take-back" {
+  set_time_limit(120s)
+  var contest = Contest.resume(snowfield.opening(1), none, [], Assists {})
+  first = hint_for(contest.duel.scene, :russet)
+  expect contest.accept_hint(first) and contest.accept_hint(first) and contest.assists.hints == 1
+  expect contest.undo_by_hand(first.move)
+  expect contest.accept_hint(hint_for(contest.duel.scene, :silver)) and contest.assists.hints == 2
+  expect contest.take_back(0) and contest.accept_hint(first)
+  expect contest.assists == Assists { take_backs: 1, hints: 3, is_hinted: true }
 }

@@ -7,7 +7,7 @@ import ../picture/poses { Motion }
 import ../rules/duel { Duel, Outcome }
 import ../rules/scene { Move, Scene }
 import ../search/forecast { Retraced, retrace }
-import ../search/opponent { Skill }
+import ../search/opponent { Hint, Skill }
 import ./contest { Assists, Contest }
 import ./sounds
 import ./timing
@@ -70,6 +70,13 @@ action open() {
   restart if running
 
   kept = copy @saved.value
+
+  // A hint in another tab only adds to the count, so it interrupts nothing here.
+  if @contest is some(played) and kept == saved_as(played.duel, played.assists.with_hint()) {
+    @contest = Contest.resume(played.duel.opening, kept.setup.rival, kept.undone, kept.assists)
+    return
+  }
+
   @setup = kept.setup
   @contest = none
   @rewinding = none
@@ -114,15 +121,27 @@ fn return_to(at: Int) {
   }
 }
 
+// Counts a hint, or returns false if it mustn't be shown.
+pub fn accept_hint(hint: Hint) -> Bool {
+  is_accepted =
+    @choices.has(hint.move) and edit @contest is some(contest) and contest.accept_hint(hint)
+  if is_accepted { save() }
+  is_accepted
+}
+
 fn show_and_save() {
   move = @duel?.undone.first() else return
   @rewinding = Motion { move, progress: 1.0 }
   save()
 }
 
+fn saved_as(played: Duel, assists: Assists) -> SavedMatch {
+  SavedMatch { setup: @setup, undone: played.undone, assists }
+}
+
 fn save() {
   played = @contest else return
-  latest = SavedMatch { setup: @setup, undone: played.duel.undone, assists: played.assists }
+  latest = saved_as(played.duel, played.assists)
 
   // A tab that was frozen may not have heard of a newer match, which mustn't be lost.
   known = copy @saved.value

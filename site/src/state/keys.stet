@@ -3,6 +3,7 @@ import widgets/shortcuts { Command }
 import ../picture/targets { marker_labels }
 import ../rules/animals { Species }
 import ./game
+import ./hinting
 import ./picking
 
 pub type Shortcut =
@@ -10,6 +11,7 @@ pub type Shortcut =
   | press(offer: Int)
   | let_go
   | take_back
+  | hint
   | earlier
   | later
   | back_to_now
@@ -20,6 +22,7 @@ pub const standing_commands: List<Command<Shortcut>> = [
   Command { id: Shortcut.pick(:hare), label: "Pick your next hare", keys: "h" },
   Command { id: Shortcut.let_go, label: "Let go", keys: "escape" },
   Command { id: Shortcut.take_back, label: "Take back", keys: "backspace" },
+  Command { id: Shortcut.hint, label: "Hint", keys: "?" },
 ]
 
 pub const looking_commands: List<Command<Shortcut>> = [
@@ -50,6 +53,7 @@ pub fn hear(event: KeyEvent) {
     :press(offer) => picking.press(:undo(picking.offers[offer].move))
     :let_go => picking.pick(none)
     :take_back => game.take_back()
+    :hint => hinting.ask()
     :earlier => game.step_to_earlier()
     :later => game.step_to_later()
     :back_to_now => game.stop_looking()

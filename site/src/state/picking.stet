@@ -11,11 +11,18 @@ import ./game
 pub var picked: Animal? = none
 pub var pointed: Target? = none
 
+// A hint is previewed whenever nothing is pointed at, for as long as its animal is picked.
+pub var hinted: Move? = none
+
 // Once the match is over, there are only ways home to see in the scenes before its end.
 live can_pick = game.outcome is none or game.looking_at is not none
 
 pub live offers = list_offers()
-pub live preview: Forecast? = @offers.first_where(offer => @pointed == :undo(offer.move))
+
+pub live preview: Forecast? = @offers.first_where(offer => {
+  if @pointed is none { @hinted == offer.move } else { @pointed == :undo(offer.move) }
+})
+
 pub live shown_way = find_shown_way()
 
 // Short undos come first, and dead ends last. Markers that share a spot are put on the same side as
@@ -38,6 +45,12 @@ fn find_shown_way() -> List<Move> {
 pub fn pick(animal: Animal?) {
   @picked = if @can_pick { animal } else { none }
   @pointed = none
+  if @hinted?.animal != @picked { @hinted = none }
+}
+
+pub fn show_hint(move: Move) {
+  pick(move.animal)
+  @hinted = move
 }
 
 pub fn point_to(target: Target?) { @pointed = target }
@@ -50,7 +63,7 @@ pub fn target_at(at: Point) -> Target? {
 // With nothing hovering, a first tap on a marker shows the undo and a second makes it.
 pub fn press(target: Target?) {
   match target {
-    some(:undo(move)) => if @pointed == target { game.undo(move) } else { @pointed = target }
+    some(:undo(move)) => if @preview?.move == move { game.undo(move) } else { @pointed = target }
     some(:animal(animal)) => pick(animal)
     none => pick(none)
   }

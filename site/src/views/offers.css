@@ -44,7 +44,12 @@ button {
   color: var(--quiet);
 }
 
+.hinted,
 .setback {
   grid-column: 2 / -1;
   color: var(--side);
+}
+
+.hinted {
+  color: #f2c684;
 }

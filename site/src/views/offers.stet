@@ -32,19 +32,22 @@ fn situation(animal: Animal, scene: Scene) -> Text {
   "Can only undo the pounce, by leaping two spots. That brings back {victim.title}."
 }
 
+// A hint may bring this up under a mouse that's at rest, which then has to move to point at it.
 view Offer(offer: Forecast, label: Str) {
   <button
     class="plain"
     class.dead-end={offer.way is none}
     class.previewed={picking.preview == offer}
     on.click={game.undo(offer.move)}
-    on.pointerenter={picking.point_to(:undo(offer.move))}
+    on.pointerenter={if picking.hinted is none { picking.point_to(:undo(offer.move)) }}
+    on.pointermove={picking.point_to(:undo(offer.move))}
     on.focus={picking.point_to(:undo(offer.move))}
     on.pointerleave={picking.point_to(none)}
   >
     <span class="marker">{label}</span>
     <span class="route">{words.route(offer.move)}</span>
     <span class="outlook">{words.outlook(offer)}</span>
+    if picking.hinted == offer.move { <small class="hinted">"The Elder would choose this."</small> }
     for hindered in offer.setbacks key hindered.animal {
       <small class="setback {hindered.animal.side.name}">{words.setback(hindered)}</small>
     }

@@ -1,6 +1,7 @@
 // One line that says whose turn it is, or how the match ended.
 import ../rules/duel { Duel, Outcome }
 import ../state/game
+import ../state/hinting
 import ../state/picking
 import ../state/replaying
 
@@ -21,6 +22,7 @@ fn headline(duel: Duel) -> Text {
   }
 
   if game.outcome is some(outcome) { return verdict(outcome) }
+  if hinting.ask.running { return "{whose_turn(duel)} Working out a hint…" }
   if duel.undone.first()?.animal.side == duel.turn {
     return "{duel.turn.rival().title} has no undo. {whose_turn(duel)}"
   }

@@ -79,6 +79,11 @@ pub fn sentence(move: Move) -> Text {
 }
 
 pub fn owning_up(assists: Assists) -> Text? {
-  if assists.take_backs == 0 { return none }
-  "With {assists.take_backs.with_noun("take-back", "take-backs")}."
+  var counts = List<Text>()
+  if assists.take_backs > 0 {
+    counts.push(assists.take_backs.with_noun("take-back", "take-backs"))
+  }
+
+  if assists.hints > 0 { counts.push(assists.hints.with_noun("hint", "hints")) }
+  if counts.is_empty() { none } else { "With {counts.join(" and ")}." }
 }

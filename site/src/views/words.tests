@@ -46,3 +46,10 @@ expect sentence(walk(:hazel, spot(4, 0), [:west, :west]))
   == "Hazel left the den and bounded 2 strides."
 
 expect sentence(pounce(:rime, spot(2, 0), spot(0, 0), :clove)) == "Rime pounced on Clove."
+
+test "owning up leaves out a count of zero" {
+  expect owning_up(Assists { take_backs: 2, hints: 1 }) == "With 2 take-backs and 1 hint."
+  expect owning_up(Assists { take_backs: 1 }) == "With 1 take-back."
+  expect owning_up(Assists { hints: 3 }) == "With 3 hints."
+  expect owning_up(Assists {}) is none
+}
