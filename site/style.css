@@ -38,6 +38,7 @@ main {
 
 .masthead {
   grid-area: masthead;
+  scroll-margin-top: 1rem;
 }
 
 h1,
@@ -126,6 +127,10 @@ dialog input[inputmode],
 
 /* A low window scrolls, while the field stays in view. */
 @media (max-height: 620px) {
+  :root {
+    scroll-padding-top: 4rem;
+  }
+
   main {
     height: auto;
     min-height: 100dvh;
@@ -138,11 +143,16 @@ dialog input[inputmode],
 }
 
 @media (max-width: 700px), (max-aspect-ratio: 1 / 1) {
+  /* This leaves room for "Take back" and "Hint", along the bottom of the window. */
+  :root {
+    scroll-padding-bottom: 4rem;
+  }
+
   main {
     grid-template: "masthead" auto "stage" auto "panel" 1fr / minmax(0, 1fr);
     height: auto;
     min-height: 100dvh;
-    padding: 0.75rem;
+    padding: 0.75rem 0.75rem 4.25rem;
   }
 
   .stage {

@@ -28,17 +28,21 @@ pub data Tableau {
 // A hare that's been caught is left as a small, faint ghost.
 const ghost_opacity = 0.4
 
-pub fn draw(pen: Pen, tableau: Tableau, seconds: F64) {
+// A field that's narrower than this many pixels has arrowheads on its prints.
+const small_field = 700
+
+pub fn draw(pen: Pen, tableau: Tableau, seconds: F64, pixels_wide: Int) {
+  has_arrows = pixels_wide < small_field
   if tableau.latest is some(move) { hints.draw_hollow(pen, move, 0.5) }
   if tableau.next is some(next) { hints.draw_hollow(pen, next.move, 1.0) }
   hints.draw_way(pen, tableau.way, seconds)
   readings = if tableau.next is some(next) { [next] } else { tableau.offers }
-  tracks.draw_all(pen, tableau.scene, readings.flat_map(reading => reading.move.prints))
+  tracks.draw_all(pen, tableau.scene, readings.flat_map(reading => reading.move.prints), has_arrows)
   for reading in readings {
-    hints.draw_reading(pen, reading.move, tableau.preview == reading)
+    hints.draw_reading(pen, reading.move, tableau.preview == reading, has_arrows)
   }
 
-  if tableau.motion is some(motion) { draw_fresh_marks(pen, motion) }
+  if tableau.motion is some(motion) { draw_fresh_marks(pen, motion, has_arrows) }
   for animal in Animal.all {
     place = tableau.scene.place(animal)
     if place.is_caught {
@@ -72,7 +76,7 @@ fn draw_markers(pen: Pen, tableau: Tableau) {
   }
 }
 
-fn draw_fresh_marks(pen: Pen, motion: Motion) {
+fn draw_fresh_marks(pen: Pen, motion: Motion, has_arrows: Bool) {
   animal = motion.move.animal
   for i, print in motion.move.prints {
     tracks.draw_as(
@@ -80,6 +84,7 @@ fn draw_fresh_marks(pen: Pen, motion: Motion) {
       print,
       animal.species,
       side_color(animal.side),
+      has_arrows,
       made: motion.strides_made() - F64(i),
     )
   }

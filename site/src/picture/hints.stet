@@ -11,11 +11,11 @@ import ./tracks
 const dead_end_color = "#66708a"
 
 // Shows a move's prints as its animal's own.
-pub fn draw_reading(pen: Pen, move: Move, is_strong: Bool) {
+pub fn draw_reading(pen: Pen, move: Move, is_strong: Bool, has_arrows: Bool) {
   side = move.animal.side
   for print in move.prints {
     tracks.draw_furrow(pen, print, side_color(side, opacity: if is_strong { 0.3 } else { 0.06 }))
-    tracks.draw_as(pen, print, move.animal.species, side_color(side))
+    tracks.draw_as(pen, print, move.animal.species, side_color(side), has_arrows)
   }
 }
 

@@ -81,7 +81,7 @@ fn keep_board_drawn(canvas: HTMLCanvasElement) {
     _ = brush.fit(canvas, pen)
     brush.wipe(pen)
     seconds = if timing.prefers_stillness() { 0.0 } else { now / 1000.0 }
-    if tableau() is some(shown) { board.draw(pen, shown, seconds) }
+    if tableau() is some(shown) { board.draw(pen, shown, seconds, canvas.client_width) }
   }
 }
 

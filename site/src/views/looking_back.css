@@ -1,13 +1,19 @@
+.looking-back {
+  font-size: 0.85rem;
+}
+
 b {
   color: var(--side);
 }
 
 .controls {
   display: flex;
-  gap: 5px;
+  flex-wrap: wrap;
+  gap: 4px;
   margin-top: 0.35rem;
 }
 
 button:not(.icon) {
-  padding-inline: 0.6rem;
+  padding-inline: 0.45rem;
+  font-size: inherit;
 }

@@ -2,16 +2,14 @@
 import icons { Icon }
 import ../rules/scene { Move }
 import ../state/game
+import ./scrolling
 import ./words
 
 pub view LookingBack(undo: Move) {
-  // Where the story scrolls by itself, this follows its line. Where the whole page scrolls, as on a
-  // phone, it's the snow that has to be seen.
-  task keep_in_view {
+  task follow_the_line {
     restart on game.looking_at
 
-    Window.scroll_into_view("line-{game.looking_at else return}")
-    Window.scroll_into_view("top")
+    scrolling.show_with_the_snow("line-{game.looking_at else return}")
   }
 
   <section class="looking-back {undo.animal.side.name}" aria-label="Looking back">

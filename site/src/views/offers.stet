@@ -4,11 +4,19 @@ import ../rules/animals { Animal }
 import ../rules/scene { Scene }
 import ../search/forecast { Forecast }
 import ../state/game
+import ../state/hinting
 import ../state/picking
+import ./scrolling
 import ./words
 import ../rules/readings
 
 pub view Offers(animal: Animal, scene: Scene) {
+  task follow_a_hint {
+    run while picking.hinted is not none and not hinting.ask.running
+
+    scrolling.show_with_the_snow("hinted")
+  }
+
   <section class="offers {animal.side.name}">
     <h2>{words.full_name(animal)}</h2>
     <p>{situation(animal, scene)}</p>
@@ -47,7 +55,9 @@ view Offer(offer: Forecast, label: Str) {
     <span class="marker">{label}</span>
     <span class="route">{words.route(offer.move)}</span>
     <span class="outlook">{words.outlook(offer)}</span>
-    if picking.hinted == offer.move { <small class="hinted">"The Elder would choose this."</small> }
+    if picking.hinted == offer.move {
+      <small id="hinted" class="hinted">"The Elder would choose this."</small>
+    }
     for hindered in offer.setbacks key hindered.animal {
       <small class="setback {hindered.animal.side.name}">{words.setback(hindered)}</small>
     }

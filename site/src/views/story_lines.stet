@@ -2,6 +2,7 @@
 import ../rules/scene { Move }
 import ../search/forecast { Forecast }
 import ../state/game
+import ./scrolling
 import ./words
 
 pub view StorySoFar() {
@@ -22,7 +23,10 @@ view Line(undo: Forecast, at: Int) {
     id="line-{at}"
     class="plain"
     aria-current={game.looking_at == at}
-    on.click={game.look_at(at)}
+    on.click={
+      game.look_at(at)
+      scrolling.show_with_the_snow("line-{at}")
+    }
   >
     <span class="sentence">{words.sentence(undo.move)}</span>
     for hindered in undo.setbacks key hindered.animal {
