@@ -124,6 +124,21 @@ test "the rules open over the match, and keep its keys from it" {
   expect not tab.is_visible("Reading the snow") and tab.count(css(".offers")) == 0
 }
 
+test "the rules explain second thoughts, and list their keys" {
+  set_time_limit(120s)
+  tab = open_game()
+  tab.click("How to play")
+  rules = tab.texts(css(".help p")).join(" ")
+  for name in ["Take back", "Hint", "Play from here", "Back to now"] {
+    expect rules.contains("“{name}”")
+  }
+
+  expect rules.contains("faint outline") and rules.contains("arrowhead")
+  for command in ["Take back", "Hint", "The undo before", "The undo after"] {
+    expect tab.texts(css(".help dl")).join(" ").contains(command)
+  }
+}
+
 test "the page fits a phone" {
   set_time_limit(120s)
   tab = open_game(is_phone: true)
