@@ -234,3 +234,19 @@ test "the ending is out of the way while looking back, and a friend's undo can b
   expect status(tab) == "Silver's turn. Pick a ringed animal." and story(tab).size == 15
   expect not tab.is_visible("See what really happened")
 }
+
+fn shows_line(tab: BrowserTab, number: Int) -> Bool {
+  tab.bounding_box(css(".story li:nth-child({number})")).overlaps(tab.bounding_box(css("#details")))
+}
+
+test "a long story scrolls to the undo that's looked at, and back to its top afterward" {
+  set_time_limit(120s)
+  tab = resume(scripted_match())
+  tab.resize(1366, 650)
+  tab.click(css(".story li:first-child button"))
+  for _ in 0..16 { tab.press("left") }
+
+  expect status(tab) == "Undo 1 of 17" and shows_line(tab, 17) and not shows_line(tab, 1)
+  tab.press("escape")
+  expect shows_line(tab, 1)
+}

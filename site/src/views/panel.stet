@@ -14,6 +14,13 @@ import ./status { Status }
 import ./story_lines { StorySoFar }
 
 pub view Panel(duel: Duel) {
+  // Looking back can leave the story scrolled far from its latest line.
+  task return_to_the_top {
+    run while game.looking_at is none
+
+    Window.scroll("details", 0, 0)
+  }
+
   <SecondThoughts/>
   <Status duel={duel}/>
   if replaying.showing is some(showing) { <ReplayControls showing={showing}/> }
