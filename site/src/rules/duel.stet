@@ -159,6 +159,8 @@ pub fn Duel.take_back(edit self) {
 pub proof fn the_undos_decide_the_match(one: Duel, other: Duel) {
   require one.opening == other.opening and one.undone == other.undone
   claim one.scene == other.scene and one.turn == other.turn
+
+  story.a_story_has_one_start(one.scene, other.scene, one.undone, one.opening)
 }
 
 pub fn Duel.story(self) -> Story {

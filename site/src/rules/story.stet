@@ -10,6 +10,15 @@ pub spec fn leads_to(start: Scene, moves: [Move], end: Scene) -> Bool {
   is_legal(start, first) and leads_to(after(start, first), moves[1..], end)
 }
 
+pub proof fn a_story_has_one_start(one: Scene, other: Scene, moves: [Move], end: Scene) {
+  require leads_to(one, moves, end) and leads_to(other, moves, end)
+  claim one == other
+
+  if moves.first() is some(first) {
+    a_story_has_one_start(after(one, first), after(other, first), moves[1..], end)
+  }
+}
+
 // Plays moves by the forward rules. This is none if one of them isn't legal.
 pub fn replay(start: Scene, moves: [Move]) -> Scene? {
   claim every end: Scene { (result == end) == leads_to(start, moves, end) }
