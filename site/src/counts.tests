@@ -6,7 +6,7 @@ import ./rules/animals { Animal }
 import ./rules/backward { before }
 import ./rules/duel { Duel }
 import ./rules/scene { Move, Scene }
-import ./search/forecast { Retraced, Setback, forecasts, retrace }
+import ./search/forecast { Forecast, Retraced, Setback, forecasts, retrace }
 import ./search/ways { way_home }
 import ./views/words
 import ./visitor { begin_match, find_undo, ink_at, open_game, play, settle, undo }
@@ -124,13 +124,21 @@ test "all through a match, each undo's forecast agrees with the counts that foll
   }
 }
 
-test "all through a match, each undo keeps the scene and the forecast that it had" {
+test "all through a match and its take-backs, each undo keeps the scene and forecast that it had" {
   number = each(1, 45, 125, 549)
-  var played = Duel(snowfield.opening(number)), rng = random.new(number), seen = List<Retraced>()
+  var played = Duel(snowfield.opening(number)), rng = random.new(number)
+  var seen = List<(Scene, Forecast)>(), known = List<Retraced>()
   while rng.choice(forecasts(played.scene, played.choices())) is some(offer) {
-    seen.insert(0, Retraced { scene: played.scene, forecast: offer })
+    if not seen.is_empty() and rng.chance(0.25) {
+      played.take_back()
+      _ = seen.remove(0)
+      continue
+    }
+
+    seen.insert(0, (played.scene, offer))
     expect played.undo(offer.move)
-    expect retrace(played) == seen
+    known = retrace(played, known)
+    expect known.map(past => (past.scene, past.forecast)) == seen and known == retrace(played, [])
   }
 }
 

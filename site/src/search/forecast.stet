@@ -76,24 +76,33 @@ pub fn forecasts(scene: Scene, moves: [Move]) -> List<Forecast> {
 }
 
 // An undo that has been made, and the scene that it was made in.
-pub data Retraced { scene: Scene, forecast: Forecast }
+pub type Retraced { pub readonly scene: Scene, pub readonly forecast: Forecast }
+  claim comes_true(@scene, @forecast)
 
-// A match's undos in the order of its story, each with the forecast that it had at the time.
-pub fn retrace(duel: Duel) -> List<Retraced> {
+// A match's undos in the order of its story, each with the forecast that it had at the time. Those
+// that are already known aren't searched for again.
+pub fn retrace(duel: Duel, known: [Retraced]) -> List<Retraced> {
   claim result.size == duel.undone.size
   claim every at, past in result {
     past.forecast.move == duel.undone[at]
       and leads_to(past.scene, duel.undone[at + 1..], duel.opening)
-      and comes_true(past.scene, past.forecast)
   }
 
   var earlier = duel, found = List<Retraced>()
   for move in duel.undone {
     earlier.take_back()
-    found.push(Retraced { scene: earlier.scene, forecast: forecasts(earlier.scene, [move])[0] })
+    found.push(recall(earlier.scene, move, known))
   }
 
   found
+}
+
+fn recall(scene: Scene, move: Move, known: [Retraced]) -> Retraced {
+  proved require can_undo(scene, move)
+  claim result.scene == scene and result.forecast.move == move
+
+  known.first_where(past => past.forecast.move == move and past.scene == scene)
+    else Retraced { scene, forecast: forecasts(scene, [move])[0] }
 }
 
 fn forecast(scene: Scene, move: Move, old_ways: [List<Move>?]) -> Forecast {

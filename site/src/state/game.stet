@@ -28,12 +28,14 @@ pub var setup = Setup {}
 // This is none while a field is being made.
 var contest: Contest? = none
 pub live duel: Duel? = @contest?.duel
-pub live retraced: List<Retraced> = if @duel is some(duel) { retrace(duel) } else { [] }
 pub live assists = @contest?.assists else Assists {}
 pub live can_take_back = @contest?.latest_by_hand() is not none
 
 // An undo takes effect at once, and the match then waits while it's shown.
 pub var rewinding: Motion? = none
+
+// This follows the match. It's a var so that each undo is only retraced once.
+pub var retraced: List<Retraced> = []
 
 // The place in the story of the undo that's being looked back at. The latest is at 0.
 pub var looking_at: Int? = none
@@ -105,10 +107,11 @@ pub fn step_to_earlier() { look_at((@looking_at else return) + 1) }
 pub fn step_to_later() { look_at((@looking_at else return) - 1) }
 pub fn stop_looking() { @looking_at = none }
 
-task stop_looking_when_the_match_changes {
+task follow_the_match {
   restart on @duel
 
   stop_looking()
+  if @duel is some(duel) { @retraced = retrace(duel, @retraced) }
 }
 
 pub fn take_back() { return_to(@contest?.latest_by_hand() else return) }
