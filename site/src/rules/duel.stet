@@ -9,8 +9,9 @@ import ./story { Story, leads_to }
 
 pub const homes_to_win = 3
 
-// `ahead` and `drawn` are for when the tracks run out before anyone has won.
-pub type Outcome = won(Side) | ahead(Side) | drawn
+// All but `won` are for when the tracks run out before anyone has three home. A duel can't see what
+// really happened, so it calls every level match drawn, and only a reckoning finds a side `truer`.
+pub type Outcome = won(Side) | ahead(Side) | truer(Side) | drawn
 
 // The moves that have been undone are kept in the order of the story, so the latest undo is first.
 pub type Duel {

@@ -44,6 +44,7 @@ fn verdict(outcome: Outcome) -> Text {
   match outcome {
     :won(side) => "{side.title} wins, with three animals home."
     :ahead(side) => "The trails ran out. {side.title} wins, with more home."
+    :truer(side) => "The trails ran out. {side.title} wins, with the truer story."
     :drawn => "The trails ran out, and it's a draw."
   }
 }
