@@ -22,10 +22,10 @@ view Page() {
     <div class="stage">
       <Field/>
       if game.duel is some(duel)
-          and game.outcome is some(outcome)
+          and replaying.reckoning is some(reckoning)
           and replaying.showing is none
           and game.looking_at is none {
-        <Ending duel={duel} outcome={outcome}/>
+        <Ending duel={duel} reckoning={reckoning}/>
       }
     </div>
     <aside tabindex="-1">

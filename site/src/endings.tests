@@ -2,10 +2,12 @@
 import test_tabs { BoundingBox, BrowserTab, css, wait }
 import ./night/snowfield
 import ./rules/duel { Duel }
+import ./rules/reckoning { reckon }
 import ./state/contest { Assists }
 import ./views/words
 import ./visitor {
-  Ink, begin_match, calm, ink_at, open_game, random_match, resume, settle, status, story, undo,
+  Ink, begin_match, calm, ink_at, open_game, random_match, resume, saved_text, settle, status,
+  story, undo,
 }
 
 with test_tabs
@@ -146,7 +148,8 @@ test "the page says how a match ends when the trails run out" {
       "The trails ran out. Silver wins, with more home.",
     ),
   )
-  tab = resume(random_match(it => it.outcome() == outcome))
+  night = snowfield.true_story(1)
+  tab = resume(random_match(it => reckon(it, night)?.outcome == outcome))
   expect status(tab) == verdict and tab.is_visible(heading)
 }
 
@@ -179,6 +182,19 @@ test "the ending fits the field in windows of every shape" {
       tab.resize(width, height)
       expect ending_fits(tab)
     }
+  }
+}
+
+test "the ending fits a phone, either way up" {
+  set_time_limit(120s)
+  tab = open_game(is_phone: true)
+  calm(tab)
+  assists = Assists { take_backs: 100, hints: 100 }
+  tab.store(:local, "match", saved_text(scripted_match(), none, assists: assists))
+  settle()
+  for width in [320, 330, 360, 390, 490, 521, 568, 701, 740, 844] {
+    tab.resize(width, if width > 560 { 360 } else { 700 })
+    expect ending_fits(tab)
   }
 }
 

@@ -1,7 +1,8 @@
-// Once a match is over, plays a story forward by the forward rules.
+// Once a match is over, compares it with what really happened, and plays either story forward.
 import worker
 import ../night/snowfield
 import ../picture/poses { Motion }
+import ../rules/reckoning { Reckoning, reckon }
 import ../rules/scene { Scene }
 import ../rules/story { Story, replay }
 import ./game
@@ -24,15 +25,33 @@ pub live scene: Scene? = if @showing is some(shown) {
   none
 }
 
-pub action show(telling: Telling) {
-  restart if running
+// What really happened on the field where a match last ended.
+var night: Story? = none
 
-  // The true story would give a player an unfair hint.
-  if game.outcome is none { return }
+// This has the match's final result. It waits for the night, so no win is first shown as a draw.
+pub live reckoning: Reckoning? = if game.outcome is not none
+    and game.duel is some(duel)
+    and @night is some(night) {
+  reckon(duel, night)
+} else {
+  none
+}
+
+// This starts while the last undo is still being shown, which is usually time enough.
+task fetch_the_night {
+  run while game.duel?.outcome() is not none
+  restart on game.setup.field
+
   field = game.setup.field
+  @night = await worker.run(() => snowfield.true_story(field)) else snowfield.true_story(field)
+}
+
+pub fn show(telling: Telling) {
+  // The true story would give a player an unfair hint.
+  if @reckoning is none { return }
   story = match telling {
     :ours => game.duel?.story() else return
-    :truth => await worker.run(() => snowfield.true_story(field)) else snowfield.true_story(field)
+    :truth => @night else return
   }
 
   @showing = Showing { telling, story }
@@ -64,13 +83,11 @@ fn go_to(played: Int) {
 }
 
 pub fn close() {
-  show.stop()
   play.stop()
   @showing = none
   @motion = none
 }
 
-// Looking back can begin while the true story is still being fetched.
 task close_when_the_match_changes {
   restart on game.duel, game.looking_at
 

@@ -62,7 +62,7 @@ input {
 }
 
 /* It's the field that this has to fit, which the panel may leave much smaller than the window. */
-@container (max-width: 30rem) {
+@container (max-width: 32rem) {
   .ending {
     gap: 0.3rem;
     padding: 0.6rem;
@@ -75,9 +75,22 @@ input {
 
   .ending p {
     margin-bottom: 0;
+    line-height: 1.2;
   }
 
   .winners {
     display: none;
+  }
+}
+
+/* A touch screen's buttons are taller, and leave little room for the rest. */
+@container (max-width: 20rem) {
+  .ending {
+    gap: 0.2rem;
+    padding: 0.4rem;
+  }
+
+  .ending p {
+    font-size: 0.75rem;
   }
 }

@@ -1,15 +1,16 @@
 // The end of a match, and the replays that follow it.
 import icons { Icon }
-import ../rules/duel { Duel, Outcome }
+import ../rules/duel { Duel }
+import ../rules/reckoning { Reckoning }
 import ../state/game { Setup }
 import ../state/replaying { Showing }
 import ./portrait { Portrait }
 import ./story_lines { StoryLines }
 import ./words
 
-pub view Ending(duel: Duel, outcome: Outcome) {
+pub view Ending(duel: Duel, reckoning: Reckoning) {
   <section class="ending light">
-    if outcome is :won(side) | :ahead(side) {
+    if reckoning.outcome is :won(side) | :ahead(side) | :truer(side) {
       <div class="winners">
         for animal in side.animals() {
           if duel.scene.is_home(animal) { <Portrait animal={animal}/> }
@@ -20,6 +21,9 @@ pub view Ending(duel: Duel, outcome: Outcome) {
       <h2>"A draw"</h2>
     }
     <p>"Between you, you've told a night of {duel.undone.size.with_noun("move", "moves")}."</p>
+    <p class="true-undos">
+      "True undos: Russet {reckoning.count(:russet)}, Silver {reckoning.count(:silver)}."
+    </p>
     if words.owning_up(game.assists) is some(sentence) { <p class="assists">{sentence}</p> }
     <button class="primary" autofocus on.click={replaying.show(:ours)}>"Play it forward"</button>
     <button on.click={replaying.show(:truth)}>"See what really happened"</button>

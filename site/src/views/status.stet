@@ -21,7 +21,8 @@ fn headline(duel: Duel) -> Text {
     return "{move.animal.title} undoes a pounce. {victim.title} is back!"
   }
 
-  if game.outcome is some(outcome) { return verdict(outcome) }
+  if replaying.reckoning is some(reckoning) { return verdict(reckoning.outcome) }
+  if game.outcome is not none { return "Checking what really happened…" }
   if hinting.ask.running { return "{whose_turn(duel)} Working out a hint…" }
   if duel.undone.first()?.animal.side == duel.turn {
     return "{duel.turn.rival().title} has no undo. {whose_turn(duel)}"

@@ -38,11 +38,17 @@ button[aria-current="true"] {
   }
 }
 
-.hindrance {
+.hindrance,
+.true-undo {
   color: var(--side);
   font-family: var(--font-sans);
   font-size: 0.8rem;
   white-space: nowrap;
+}
+
+.true-undo {
+  color: #f2c684;
+  font-weight: 600;
 }
 
 .dawn {

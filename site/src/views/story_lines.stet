@@ -2,6 +2,7 @@
 import ../rules/scene { Move }
 import ../search/forecast { Forecast }
 import ../state/game
+import ../state/replaying
 import ./scrolling
 import ./words
 
@@ -32,6 +33,10 @@ view Line(undo: Forecast, at: Int) {
     for hindered in undo.setbacks key hindered.animal {
       " "
       <small class="hindrance {hindered.animal.side.name}">{words.setback(hindered)}</small>
+    }
+    if replaying.reckoning?.true_undos.has(undo.move) == true {
+      " "
+      <small class="true-undo">"Really happened."</small>
     }
   </button>
 }
