@@ -205,3 +205,12 @@ test "a draw that an earlier version saved opens as a win in two tabs, and after
   wait(5s)
   expect status(first) == "Dawn: the opening scene, print for print."
 }
+
+test "the rules explain true undos, and how they settle a level match" {
+  set_time_limit(120s)
+  tab = open_game()
+  tab.click("How to play")
+  rules = tab.texts(css(".help p")).join(" ")
+  expect tab.is_visible("True undos") and rules.contains("“Really happened.”")
+  expect rules.contains("If they have as many, the one with more true undos wins")
+}

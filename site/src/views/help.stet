@@ -22,7 +22,14 @@ pub view Help(on.close) {
         <p>"Nobody may stop on another animal. A den holds any number of its own side."</p>
         <h3>"Running out"</h3>
         <p>
-          "You have to undo a move if you can, and otherwise you wait. If neither side can, the one with more animals home wins."
+          "You have to undo a move if you can, and otherwise you wait. If neither side can, the one with more animals home wins. If they have as many, the one with more true undos wins, and if those are level too, it's a draw."
+        </p>
+        <h3>"True undos"</h3>
+        <p>
+          "An undo is true if that animal really made that whole move, along the same prints, at any point of the night. A pounce has to be from the same spot, on the same hare."
+        </p>
+        <p>
+          "When the match ends, each true undo's line says “Really happened.”, and the ending counts them for each side. They only decide a match that would have been a draw."
         </p>
         <h3>"Pounces"</h3>
         <p>
