@@ -1,6 +1,7 @@
 // A story is a scene, and the moves that were made from it.
 import ./forward { after, is_legal }
-import ./scene { Move, Scene }
+import ./animals { Animal }
+import ./scene { Move, Place, Scene }
 
 pub data Story { start: Scene, moves: List<Move> = [] }
 
@@ -16,6 +17,24 @@ pub proof fn a_story_has_one_start(one: Scene, other: Scene, moves: [Move], end:
 
   if moves.first() is some(first) {
     a_story_has_one_start(after(one, first), after(other, first), moves[1..], end)
+  }
+}
+
+// A pounce leaves no prints, and a hare that's caught lies under its mark to the end.
+pub proof fn pounces_leave_their_marks(start: Scene, moves: [Move], end: Scene) {
+  require leads_to(start, moves, end)
+  claim every hare: Animal {
+    if start.place(hare).is_caught { end.place(hare) == start.place(hare) }
+  }
+
+  claim every move in moves {
+    if move.victim is some(hare) {
+      move.prints.is_empty() and end.place(hare) == Place { spot: move.to, is_caught: true }
+    }
+  }
+
+  if moves.first() is some(first) {
+    pounces_leave_their_marks(after(start, first), moves[1..], end)
   }
 }
 
