@@ -25,10 +25,11 @@ pub live scene: Scene? = if @showing is some(shown) {
   none
 }
 
-// What really happened on the field where a match last ended.
+// What really happened. Nothing of it leaves this file before the match is over.
 var night: Story? = none
 
-// This has the match's final result. It waits for the night, so no win is first shown as a draw.
+// This has the match's final result. It waits for this field's night, so no win is first shown as a
+// draw.
 pub live reckoning: Reckoning? = if game.outcome is not none
     and game.duel is some(duel)
     and @night is some(night) {
@@ -37,9 +38,9 @@ pub live reckoning: Reckoning? = if game.outcome is not none
   none
 }
 
-// This starts while the last undo is still being shown, which is usually time enough.
+// The costliest fields take seconds, so this is done during the match, and its ending needn't wait.
 task fetch_the_night {
-  run while game.duel?.outcome() is not none
+  run while game.duel is not none
   restart on game.setup.field
 
   field = game.setup.field
