@@ -95,7 +95,8 @@ test "on snowfield 178, the ending owns up to a take-back and a hint that was as
   tab = resume(played, :cub, field: 178)
   calm(tab)
   ending = "Between you, you've told a night of 12 moves."
-  expect tab.is_visible("Silver wins") and tab.texts(css(".ending p")) == [ending]
+  true_undos = "True undos: Russet 2, Silver 1."
+  expect tab.is_visible("Silver wins") and tab.texts(css(".ending p")) == [ending, true_undos]
   expect tab.is_disabled("Hint")
 
   tab.click(css(".ending button", text: "Take back"))
@@ -109,7 +110,7 @@ test "on snowfield 178, the ending owns up to a take-back and a hint that was as
   wait(2s)
   for _ in 0..2 {
     expect tab.is_visible("Silver wins")
-    expect tab.texts(css(".ending p")) == [ending, "With 1 take-back and 1 hint."]
+    expect tab.texts(css(".ending p")) == [ending, true_undos, "With 1 take-back and 1 hint."]
     tab.reload()
     settle()
   }
