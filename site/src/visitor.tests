@@ -177,3 +177,30 @@ pub fn has_story_of(tab: BrowserTab, played: Duel) -> Bool {
   story(tab) == played.undone.map(words.sentence)
     and tab.stored(:local, "match")?.contains(`"undone":` + json.encode(played.undone)) == true
 }
+
+pub type Pointer = mouse | finger
+
+// Begins a press at a place in the window, whatever is there.
+pub fn put_down(tab: BrowserTab, pointer: Pointer, place: (F64, F64)) {
+  page = tab.bounding_box(css("html"))
+  (x, y) = (place.0 - page.x, place.1 - page.y)
+  if pointer == :finger { return tab.finger_down(css("html"), x, y) }
+  tab.point_at(css("html"), x, y)
+  tab.pointer_down()
+}
+
+pub fn lift(tab: BrowserTab, pointer: Pointer) {
+  if pointer == :finger { tab.finger_up() } else { tab.pointer_up() }
+}
+
+pub fn press_at(tab: BrowserTab, pointer: Pointer, place: (F64, F64)) {
+  put_down(tab, pointer, place)
+  lift(tab, pointer)
+}
+
+// A desktop's window for a mouse, and a phone's for a finger.
+pub fn open_for(pointer: Pointer) -> BrowserTab {
+  tab = open_game(is_phone: pointer == :finger)
+  if pointer == :finger { tab.resize(390, 844) } else { tab.resize(1280, 800) }
+  tab
+}

@@ -1,0 +1,81 @@
+// Presses that come as a match ends. On snowfield 22, the Elder wins with an undo of Pearl's.
+import test_tabs { BrowserTab, becomes_true, css, wait }
+import ./rules/animals { Animal }
+import ./rules/duel { Duel }
+import ./visitor {
+  Pointer, has_story_of, lift, match_of, open_for, press_at, put_down, saved_text, settle, status,
+  story,
+}
+
+with test_tabs
+
+fn lost_match() -> Duel {
+  match_of(22, :elder, [
+    (Animal.conker, "Back north-west, east"),
+    (Animal.ember, "Leap east-north-east"),
+    (Animal.ember, "Back south-west"),
+    (Animal.conker, "Leap west-south-west"),
+    (Animal.conker, "Back west"),
+    (Animal.conker, "Back south-west, north-west"),
+  ])
+}
+
+// The ending will have "Fresh snow" here on a desktop, and "Rematch" on a phone.
+table embers_place(pointer: Pointer) -> (F64, F64) {
+  :mouse  => (535.0, 535.0)
+  :finger => (235.0, 292.0)
+}
+
+fn reach_the_last_undo(tab: BrowserTab, finished: Duel) {
+  var played = copy finished
+  played.take_back()
+  tab.store(:local, "match", saved_text(played, :elder, field: 22))
+  expect becomes_true(5s, () => status(tab) == "Pearl walks back…")
+}
+
+fn reach_the_ending(tab: BrowserTab) {
+  expect becomes_true(5s, () => tab.count(css(".ending")) == 1)
+}
+
+fn shows_the_loss(tab: BrowserTab, finished: Duel) -> Bool {
+  story(tab).size == 12
+    and has_story_of(tab, finished)
+    and tab.texts(css(".ending h2, .true-undos"))
+      == ["Silver wins", "True undos: Russet 3, Silver 4."]
+}
+
+test "a press on Ember as the ending appears keeps the match" {
+  set_time_limit(240s)
+  pointer = each(Pointer.all)
+  (tab, finished) = (open_for(pointer), lost_match())
+  for (delay, is_still) in [(0ms, false), (100ms, true), (300ms, true)] {
+    tab.set_reduced_motion(is_still)
+    reach_the_last_undo(tab, finished)
+    reach_the_ending(tab)
+    wait(delay)
+    press_at(tab, pointer, embers_place(pointer))
+    settle()
+    expect shows_the_loss(tab, finished)
+  }
+
+  tab.reload()
+  settle()
+  expect shows_the_loss(tab, finished)
+}
+
+test "a press that's held from then on keeps it too, and a later one works" {
+  set_time_limit(120s)
+  (tab, finished) = (open_for(:mouse), lost_match())
+  reach_the_last_undo(tab, finished)
+  reach_the_ending(tab)
+  wait(100ms)
+  put_down(tab, :mouse, embers_place(:mouse))
+  wait(2s)
+  lift(tab, :mouse)
+  settle()
+  expect shows_the_loss(tab, finished)
+
+  tab.click("Rematch")
+  settle()
+  expect tab.is_visible("Snowfield 22") and has_story_of(tab, match_of(22, :elder, []))
+}
