@@ -1,7 +1,7 @@
 // Helpers for using the page as a person would. Spots are given by column and row from the middle.
 import json
 import random
-import test_tabs { BrowserTab, TestColor, css, open_blank_tab, wait }
+import test_tabs { BoundingBox, BrowserTab, TestColor, css, open_blank_tab, wait }
 import ./night/snowfield
 import ./rules/animals { Animal }
 import ./rules/duel { Duel }
@@ -203,4 +203,32 @@ pub fn open_for(pointer: Pointer) -> BrowserTab {
   tab = open_game(is_phone: pointer == :finger)
   if pointer == :finger { tab.resize(390, 844) } else { tab.resize(1280, 800) }
   tab
+}
+
+pub fn middle_of(box: BoundingBox) -> (F64, F64) {
+  (box.x + box.width / 2.0, box.y + box.height / 2.0)
+}
+
+// What the page says, what has the focus, and what's saved.
+pub fn snapshot(tab: BrowserTab) -> (Text, List<Text>, Text?) {
+  (tab.screen(), tab.texts(css(":focus, .previewed")), tab.stored(:local, "match"))
+}
+
+// Call this just as some controls have changed. It presses each place at once, and again as the 0.8
+// seconds are about to end, and then holds a press until they're long over. None may do anything.
+pub fn expect_ignored(tab: BrowserTab, pointer: Pointer, places: [(F64, F64)]) {
+  untouched = snapshot(tab)
+  for delay in [0ms, 780ms] {
+    wait(delay)
+    for place in places {
+      press_at(tab, pointer, place)
+      expect snapshot(tab) == untouched
+    }
+  }
+
+  put_down(tab, pointer, places.last() else panic("there's something to press"))
+  wait(2s)
+  lift(tab, pointer)
+  wait(1s)
+  expect snapshot(tab) == untouched
 }

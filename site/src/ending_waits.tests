@@ -1,0 +1,107 @@
+// The ending's buttons ignore a press that may have been meant for whatever was there before.
+import test_tabs { BrowserTab, becomes_true, css, wait }
+import ./finished { Example }
+import ./visitor {
+  Pointer, calm, expect_ignored, lift, middle_of, open_for, press_at, put_down, saved_text, settle,
+  snapshot,
+}
+
+with test_tabs
+
+type Arrival = last_undo | another_tab | reload | after_a_replay | after_looking | after_a_dialog
+
+fn await_the_ending(tab: BrowserTab) {
+  expect becomes_true(5s, () => tab.count(css(".ending")) == 1)
+}
+
+fn store_the_match(tab: BrowserTab, is_finished: Bool) {
+  var played = Example.cub_wins.played()
+  if not is_finished { played.take_back() }
+  tab.store(:local, "match", saved_text(played, :cub, field: 178))
+}
+
+fn open_at_the_ending(pointer: Pointer) -> BrowserTab {
+  tab = open_for(pointer)
+  calm(tab)
+  store_the_match(tab, is_finished: true)
+  await_the_ending(tab)
+  wait(1s)
+  tab
+}
+
+fn buttons(tab: BrowserTab) -> List<(F64, F64)> {
+  tab.bounding_boxes(css(".ending button")).map(middle_of)
+}
+
+// Takes the ending out of sight, and returns just as it has come back.
+fn bring_back(tab: BrowserTab, arrival: Arrival) {
+  match arrival {
+    :last_undo => {
+      store_the_match(tab, is_finished: false)
+      settle()
+    }
+    :another_tab => {
+      store_the_match(tab, is_finished: false)
+      settle()
+      store_the_match(tab, is_finished: true)
+    }
+    :reload => tab.reload()
+    :after_a_replay => {
+      tab.press_in("Play it forward", "enter")
+      tab.click("Done")
+    }
+    :after_looking => {
+      tab.press_in(css("#line-0"), "enter")
+      tab.press("escape")
+    }
+    :after_a_dialog => {
+      tab.press_in("How to play", "enter")
+      tab.press("escape")
+      tab.hover(css("h1"))
+    }
+  }
+
+  await_the_ending(tab)
+}
+
+test "however the ending appears, its buttons ignore a press that begins in the next 0.8 seconds" {
+  set_time_limit(240s)
+  pointer = each(Pointer.all)
+  tab = open_at_the_ending(pointer)
+  for arrival in Arrival.all {
+    bring_back(tab, arrival)
+    expect_ignored(tab, pointer, buttons(tab))
+  }
+}
+
+test "they ignore a press that began before it appeared" {
+  set_time_limit(240s)
+  pointer = each(Pointer.all)
+  tab = open_at_the_ending(pointer)
+  for place in buttons(tab) {
+    store_the_match(tab, is_finished: false)
+    settle()
+    put_down(tab, pointer, place)
+    await_the_ending(tab)
+    wait(1s)
+    untouched = snapshot(tab)
+    lift(tab, pointer)
+    settle()
+    expect snapshot(tab) == untouched
+  }
+}
+
+test "each of them takes a press that begins any later, and a key at once" {
+  set_time_limit(240s)
+  tab = open_at_the_ending(:mouse)
+  for place in buttons(tab) {
+    bring_back(tab, :another_tab)
+    wait(820ms)
+    press_at(tab, :mouse, place)
+    expect tab.count(css(".ending")) == 0
+  }
+
+  bring_back(tab, :another_tab)
+  tab.press_in("Rematch", "enter")
+  expect tab.count(css(".ending")) == 0
+}
