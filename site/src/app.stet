@@ -2,6 +2,7 @@ import icons { Icon }
 import ./state/contest { Contest }
 import ./state/game
 import ./state/keys
+import ./state/presses
 import ./state/replaying
 import ./state/sounds
 import ./views/ending { Ending }
@@ -17,7 +18,13 @@ view Page() {
   var is_setting_up = false
   var is_helping = false
 
-  <main class="dark" on.keydown={keys.hear(event)}>
+  <main
+    class="dark"
+    on.keydown={keys.hear(event)}
+    on.pointerdown={presses.begin(event)}
+    on.pointerup={presses.end(event)}
+    on.pointercancel={presses.end(event)}
+  >
     <header id="top" class="masthead"><h1>"Back Along the Footprints"</h1></header>
     <div class="stage">
       <Field/>
@@ -25,7 +32,7 @@ view Page() {
           and replaying.reckoning is some(reckoning)
           and replaying.showing is none
           and game.looking_at is none {
-        <Ending duel={duel} reckoning={reckoning}/>
+        <Ending duel={duel} reckoning={reckoning} is_covered={@is_helping or @is_setting_up}/>
       }
     </div>
     <aside tabindex="-1">

@@ -3,7 +3,7 @@ import test_tabs { BrowserTab, becomes_true, css, wait }
 import ./finished { Example }
 import ./visitor {
   Pointer, calm, expect_ignored, lift, middle_of, open_for, press_at, put_down, saved_text, settle,
-  snapshot,
+  snapshot, take_in,
 }
 
 with test_tabs
@@ -25,7 +25,7 @@ fn open_at_the_ending(pointer: Pointer) -> BrowserTab {
   calm(tab)
   store_the_match(tab, is_finished: true)
   await_the_ending(tab)
-  wait(1s)
+  take_in()
   tab
 }
 
@@ -96,7 +96,7 @@ test "each of them takes a press that begins any later, and a key at once" {
   tab = open_at_the_ending(:mouse)
   for place in buttons(tab) {
     bring_back(tab, :another_tab)
-    wait(820ms)
+    take_in()
     press_at(tab, :mouse, place)
     expect tab.count(css(".ending")) == 0
   }

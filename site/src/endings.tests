@@ -7,7 +7,7 @@ import ./state/contest { Assists }
 import ./views/words
 import ./visitor {
   Ink, begin_match, calm, ink_at, open_game, random_match, resume, saved_text, settle, status,
-  story, undo,
+  story, take_in, undo,
 }
 
 with test_tabs
@@ -63,6 +63,7 @@ test "a match is played to a win, and only then can its history be seen" {
   expect tab.is_visible("Russet wins") and tab.has_text(css(".ending"), "a night of 17 moves")
   expect tab.is_visible("See what really happened") and tab.count(css(".ready")) == 0
 
+  take_in()
   tab.click("Rematch")
   settle()
   expect tab.texts(css(".score")) == ["0 of 3 home", "0 of 3 home"]
@@ -80,6 +81,7 @@ test "the players' story replays to the opening scene" {
   expect erased_prints(tab) == [:bare, :bare, :bare]
   tab.set_frame_rate(1)
   tab.set_reduced_motion(true)
+  take_in()
   tab.click("Play it forward")
   expect status(tab) == "0 of 17 moves played."
   expect story(tab)[0] == "Conker left the den and wove 1 stride."
@@ -92,6 +94,7 @@ test "the players' story replays to the opening scene" {
 test "a replay can be scrubbed, paused and left" {
   set_time_limit(120s)
   tab = resume(scripted_match())
+  take_in()
   tab.click("Play it forward")
   tab.type("Moves played", "3")
   wait(1s)
@@ -106,6 +109,7 @@ test "a replay can be scrubbed, paused and left" {
   tab.click("Done")
   expect tab.is_visible("Russet wins")
 
+  take_in()
   tab.click("Fresh snow")
   settle()
   expect story(tab).is_empty() and not tab.is_visible("Snowfield 1")
@@ -114,6 +118,7 @@ test "a replay can be scrubbed, paused and left" {
 test "the true story runs from the dens to the same scene, and a new match ends it" {
   set_time_limit(120s)
   tab = resume(scripted_match())
+  take_in()
   tab.click("See what really happened")
   wait(50ms)
   expect tab.count(css(".home")) == 10
@@ -201,6 +206,7 @@ test "the ending fits a phone, either way up" {
 test "as the true story leaves the dens, each score is the side's animals that are home" {
   set_time_limit(120s)
   tab = resume(scripted_match())
+  take_in()
   tab.click("See what really happened")
   wait(50ms)
   for played in 0..=14 {
@@ -218,6 +224,7 @@ test "a take-back closes any replay, and holds back the true story until the mat
   tab = resume(scripted_match())
   calm(tab)
   expect not tab.has_text(css(".ending"), "With")
+  take_in()
   if each(none, "Play it forward", "See what really happened") is some(replay) {
     tab.click(replay)
     wait(50ms)

@@ -4,7 +4,7 @@ import ./rules/animals { Animal }
 import ./state/contest { Assists }
 import ./visitor {
   begin_match, calm, has_story_of, match_of, open_game, resume, saved_text, settle, standing,
-  status, story, undo,
+  status, story, take_in, undo,
 }
 
 with test_tabs
@@ -99,6 +99,7 @@ test "on snowfield 178, the ending owns up to a take-back and a hint that was as
   expect tab.is_visible("Silver wins") and tab.texts(css(".ending p")) == [ending, true_undos]
   expect tab.is_disabled("Hint")
 
+  take_in()
   tab.click(css(".ending button", text: "Take back"))
   expect story(tab).size == 10 and standing(tab, :birch) == "1 to go"
   expect not tab.is_visible("See what really happened")
@@ -115,10 +116,12 @@ test "on snowfield 178, the ending owns up to a take-back and a hint that was as
     settle()
   }
 
+  take_in()
   tab.click("Play it forward")
   wait(6s)
   expect status(tab) == "Dawn: the opening scene, print for print."
   tab.click("Done")
+  take_in()
   tab.click("Rematch")
   expect has_counts(tab, 0, 0)
 }

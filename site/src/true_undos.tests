@@ -2,7 +2,7 @@
 import test_tabs { BrowserTab, css, wait }
 import ./finished { Example }
 import ./rules/animals { Animal }
-import ./visitor { calm, match_of, open_game, resume, saved_text, settle, status, undo }
+import ./visitor { calm, match_of, open_game, resume, saved_text, settle, status, take_in, undo }
 
 with test_tabs
 
@@ -201,6 +201,7 @@ test "a draw that an earlier version saved opens as a win in two tabs, and after
     expect shown(tab) == expected(:silver_truer)
   }
 
+  take_in()
   first.click("Play it forward")
   wait(5s)
   expect status(first) == "Dawn: the opening scene, print for print."

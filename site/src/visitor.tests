@@ -32,6 +32,9 @@ pub fn calm(tab: BrowserTab) {
 // Waits long enough for a frame to be drawn.
 pub fn settle() { wait(250ms) }
 
+// Waits until controls that have just appeared take a press.
+pub fn take_in() { wait(810ms) }
+
 // This is worked out apart from the page's own layout, so that a slip there shows.
 pub fn pixel_of(tab: BrowserTab, column: F64, row: F64) -> (F64, F64) {
   scale = tab.bounding_box(board()).width / 1000.0

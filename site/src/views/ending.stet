@@ -3,13 +3,22 @@ import icons { Icon }
 import ../rules/duel { Duel }
 import ../rules/reckoning { Reckoning }
 import ../state/game { Setup }
+import ../state/presses
 import ../state/replaying { Showing }
 import ./portrait { Portrait }
 import ./story_lines { StoryLines }
 import ./words
 
-pub view Ending(duel: Duel, reckoning: Reckoning) {
-  <section class="ending light">
+pub view Ending(duel: Duel, reckoning: Reckoning, is_covered: Bool) {
+  task wait_to_be_seen {
+    run while not is_covered
+
+    presses.start_wait(:ending)
+  }
+
+  fn is_meant(click: PointerEvent) -> Bool { presses.is_meant(click, :ending) }
+
+  <section class="ending light" on.mousedown={presses.keep_the_focus(event, :ending)}>
     if reckoning.outcome is :won(side) | :ahead(side) | :truer(side) {
       <div class="winners">
         for animal in side.animals() {
@@ -25,12 +34,26 @@ pub view Ending(duel: Duel, reckoning: Reckoning) {
       "True undos: Russet {reckoning.count(:russet)}, Silver {reckoning.count(:silver)}."
     </p>
     if words.owning_up(game.assists) is some(sentence) { <p class="assists">{sentence}</p> }
-    <button class="primary" autofocus on.click={replaying.show(:ours)}>"Play it forward"</button>
-    <button on.click={replaying.show(:truth)}>"See what really happened"</button>
+    <button class="primary" autofocus on.click={if is_meant(event) { replaying.show(:ours) }}>
+      "Play it forward"
+    </button>
+    <button on.click={if is_meant(event) { replaying.show(:truth) }}>
+      "See what really happened"
+    </button>
     <div class="again">
-      <button disabled={not game.can_take_back} on.click={game.take_back()}>"Take back"</button>
-      <button on.click={game.start(game.setup)}>"Rematch"</button>
-      <button on.click={game.start(Setup { ..game.setup, field: game.random_field() })}>
+      <button disabled={not game.can_take_back} on.click={if is_meant(event) { game.take_back() }}>
+        "Take back"
+      </button>
+      <button on.click={if is_meant(event) { game.start(game.setup) }}>
+        "Rematch"
+      </button>
+      <button
+        on.click={
+          if is_meant(event) {
+            game.start(Setup { ..game.setup, field: game.random_field() })
+          }
+        }
+      >
         "Fresh snow"
       </button>
     </div>
