@@ -14,6 +14,10 @@ import ./views/panel { Panel }
 // No handler can get round a contest's rules by making another with the undos that it wants.
 claim never uses Contest.resume except [game.open]
 
+// Wherever a button drops undos back to an earlier scene, it first asks whether its press was
+// meant.
+claim before game.play_from_here() { presses.is_meant returned true }
+
 view Page() {
   var is_setting_up = false
   var is_helping = false

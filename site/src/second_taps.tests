@@ -1,7 +1,10 @@
 // A first press can bring a button that drops undos under the finger, in time for a second.
 import test_tabs { BrowserTab, css, wait }
 import ./finished { Example }
-import ./visitor { Pointer, calm, open_for, press_at, saved_text, settle, status, story }
+import ./visitor {
+  Pointer, calm, expect_ignored, lift, middle_of, open_for, press_at, put_down, saved_text, settle,
+  status, story, take_in,
+}
 
 with test_tabs
 
@@ -31,4 +34,45 @@ test "on a phone, tapping a line twice only looks back" {
   press_at(tab, :finger, (251.0, 484.0))
   expect story(tab).size == 4 and has_take_backs(tab, 1)
   expect status(tab) == "Russet's turn. Pick a ringed animal."
+}
+
+fn play_from_here(tab: BrowserTab) -> (F64, F64) { middle_of(tab.bounding_box("Play from here")) }
+
+test "however a line is pressed, “Play from here” ignores a press that begins in the next 0.8 seconds" {
+  set_time_limit(240s)
+  pointer = each(Pointer.all)
+  tab = open_level_match(pointer)
+
+  // The button appears, then stays for another line, and then for the same line again.
+  for line in [css("#line-9"), css("#line-0"), css("#line-0")] {
+    if pointer == :finger { tab.tap(line) } else { tab.click(line) }
+    expect_ignored(tab, pointer, [play_from_here(tab)])
+  }
+
+  tab.press_in(css("#line-1"), "enter")
+  expect_ignored(tab, pointer, [play_from_here(tab)])
+
+  put_down(tab, pointer, play_from_here(tab))
+  tab.press_in(css("#line-2"), "enter")
+  wait(1s)
+  lift(tab, pointer)
+  expect status(tab) == "Undo 8 of 10" and has_take_backs(tab, 0)
+}
+
+test "it takes a press that begins any later, and the keyboard and “Take back” don't wait" {
+  set_time_limit(120s)
+  tab = open_level_match(:mouse)
+  tab.click(css("#line-1"))
+  take_in()
+  tab.press("left")
+  tab.click("Play from here")
+  expect story(tab).size == 7
+
+  tab.click(css("#line-1"))
+  tab.press_in("Play from here", "enter")
+  expect story(tab).size == 5
+
+  tab.click(css("#line-1"))
+  tab.click("Take back")
+  expect story(tab).size == 4
 }
