@@ -253,6 +253,7 @@ test "the ending is out of the way while looking back, and a friend's undo can b
   expect tab.is_visible("Russet wins")
 
   tab.click(second_line)
+  take_in()
   tab.click("Play from here")
   expect status(tab) == "Silver's turn. Pick a ringed animal." and story(tab).size == 15
   expect not tab.is_visible("See what really happened")

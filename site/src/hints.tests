@@ -31,6 +31,7 @@ test "on snowfield 45, a hint finds a better undo than the one that's played fro
   tab.press("right")
   expect status(tab) == "Undo 3 of 4" and tab.is_disabled("Hint")
   expect standing(tab, :ember) == "7 to go" and standing(tab, :hazel) == "3 to go"
+  take_in()
   tab.click("Play from here")
   expect story(tab).size == 2 and status(tab) == "Your turn. Pick a ringed animal."
   expect hint(tab) == ["Hazel the hare", "Back north-east, 2 strides"]

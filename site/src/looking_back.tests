@@ -4,7 +4,7 @@ import ./rules/animals { Animal }
 import ./rules/duel { Duel }
 import ./visitor {
   board, calm, has_story_of, ink_at, match_of, open_game, picture, pixel_of, resume, settle,
-  standing, status, story,
+  standing, status, story, take_in,
 }
 
 with test_tabs
@@ -130,6 +130,7 @@ test "playing from a person's undo is one take-back, however many undos it drops
   (number, left) = each((2, 2), (4, 0))
   tab = open_cutting_match()
   tab.click(line(number))
+  take_in()
   tab.click("Play from here")
   expect story(tab).size == left and status(tab) == "Your turn. Pick a ringed animal."
   expect tab.stored(:local, "match")?.contains(`"take_backs":1`) == true

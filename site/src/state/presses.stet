@@ -5,7 +5,7 @@ import browser
 // Times are in milliseconds, on the clock that events are stamped by.
 const time_to_notice = 800.0
 
-pub type Controls = ending
+pub type Controls = ending | play_from_here
 
 data Press { began: F64 = 0.0 }
 

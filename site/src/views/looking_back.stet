@@ -2,6 +2,7 @@
 import icons { Icon }
 import ../rules/scene { Move }
 import ../state/game
+import ../state/presses
 import ./scrolling
 import ./words
 
@@ -25,7 +26,12 @@ pub view LookingBack(undo: Move) {
       </button>
       <button on.click={game.stop_looking()}>"Back to now"</button>
       if game.can_play_from_here {
-        <button on.click={game.play_from_here()}>"Play from here"</button>
+        <button
+          on.mousedown={presses.keep_the_focus(event, :play_from_here)}
+          on.click={if presses.is_meant(event, :play_from_here) { game.play_from_here() }}
+        >
+          "Play from here"
+        </button>
       }
     </div>
   </section>

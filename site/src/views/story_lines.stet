@@ -2,6 +2,7 @@
 import ../rules/scene { Move }
 import ../search/forecast { Forecast }
 import ../state/game
+import ../state/presses
 import ../state/replaying
 import ./scrolling
 import ./words
@@ -25,6 +26,7 @@ view Line(undo: Forecast, at: Int) {
     class="plain"
     aria-current={game.looking_at == at}
     on.click={
+      presses.start_wait(:play_from_here)
       game.look_at(at)
       scrolling.show_with_the_snow("line-{at}")
     }
