@@ -18,6 +18,21 @@ TAPS = [
     "pointerdown pointerup pointerleave click",
 ]
 
+STORY = "document.querySelector('.story')?.textContent ?? ''"
+EMBER = "document.querySelector('.roster button')"
+
+# Ember's undos on the first field go back west, by one, two and three strides.
+ROWS = "document.querySelectorAll('.offers button')"
+
+# On each of these, the status line has room for some of its sentences but not for others.
+NARROW_PHONES = [
+    (None, 344, 882, 16),
+    (None, 320, 640, 16),
+    (None, 360, 740, 18),
+    (None, 375, 667, 18),
+    ("cub", 390, 800, 20),
+]
+
 
 class Tab:
     """A tab in a headless Chromium, which takes commands on descriptor 3 and replies on 4."""
@@ -60,14 +75,35 @@ class Tab:
         for _ in range(3):
             self.run("new Promise(requestAnimationFrame)")
 
-    def open_first_field(self):
-        self.call("Page.navigate", url="about:blank")
-        self.call("Storage.clearDataForOrigin", origin=self.site, storageTypes="local_storage")
-        self.call("Page.navigate", url=self.site)
+    def wait_for(self, selector):
         deadline = time.monotonic() + 120
-        while not self.run("document.querySelector('.ready') !== null"):
-            assert time.monotonic() < deadline, "the match never opened"
+        while not self.run(f"document.querySelector('{selector}') !== null"):
+            assert time.monotonic() < deadline, f"{selector} never came"
             time.sleep(0.1)
+
+    def open_first_field(self, rival="tracker"):
+        saved = json.dumps({"setup": {"field": 1, "rival": rival}})
+        self.call("Page.navigate", url=f"{self.site}/paw.svg")
+        self.wait_for("svg:root")
+        self.run(f"localStorage.setItem('match', '{saved}')")
+        self.call("Page.navigate", url=self.site)
+        self.wait_for(".ready")
+        self.draw_frames()
+
+    def become_a_phone(self, width, height, font_size):
+        self.call("Emulation.setTouchEmulationEnabled", enabled=True)
+        self.call("Emulation.setDeviceMetricsOverride", width=width, height=height, deviceScaleFactor=1, mobile=True)
+        self.call("Page.setFontSizes", fontSizes={"standard": font_size})
+
+    def touch(self, element, scroll="nearest"):
+        """Scrolls to an element, and puts a finger on its middle for 80 ms."""
+        self.run(f"{element}.scrollIntoView({{block: '{scroll}'}})")
+        self.draw_frames()
+        box = self.run(f"{element}.getBoundingClientRect().toJSON()")
+        middle = {"x": box["x"] + box["width"] / 2, "y": box["y"] + box["height"] / 2}
+        self.call("Input.dispatchTouchEvent", type="touchStart", touchPoints=[middle])
+        time.sleep(0.08)
+        self.call("Input.dispatchTouchEvent", type="touchEnd", touchPoints=[])
         self.draw_frames()
 
     def close(self):
@@ -105,14 +141,21 @@ def tap(tab, pointer, events, column, row):
 
 def a_first_tap_shows_an_undo_and_a_second_makes_it(tab, pointer, events):
     """Ember stands at (0, 1), and has a marker at (-2, 1)."""
-    story = "document.querySelector('.story')?.textContent ?? ''"
     tab.open_first_field()
     tap(tab, pointer, events, 0, 1)
     tap(tab, pointer, events, -2, 1)
     shown = tab.run("document.querySelector('.previewed .route')?.textContent")
     assert shown == "Back west, 2 strides", f"not shown by {pointer}: {events}"
     tap(tab, pointer, events, -2, 1)
-    assert "Ember trotted 2 strides." in tab.run(story), f"not made by {pointer}: {events}"
+    assert "Ember trotted 2 strides." in tab.run(STORY), f"not made by {pointer}: {events}"
+
+
+def one_tap_on_a_row_makes_its_undo(tab, rival, *phone):
+    tab.become_a_phone(*phone)
+    tab.open_first_field(rival)
+    tab.touch(EMBER)
+    tab.touch(f"{ROWS}[1]")
+    assert "Ember trotted 2 strides." in tab.run(STORY), f"not made on {phone}"
 
 
 class QuietFiles(http.server.SimpleHTTPRequestHandler):
@@ -131,6 +174,8 @@ def main():
             the_picture_comes_back_after_the_graphics_card_is_reset(tab)
             for pointer, events in itertools.product(["touch", "pen"], TAPS):
                 a_first_tap_shows_an_undo_and_a_second_makes_it(tab, pointer, events)
+            for phone in NARROW_PHONES:
+                one_tap_on_a_row_makes_its_undo(tab, *phone)
         finally:
             tab.close()
 
