@@ -5,6 +5,7 @@ import http.server
 import itertools
 import json
 import os
+import random
 import shutil
 import subprocess
 import sys
@@ -158,6 +159,49 @@ def one_tap_on_a_row_makes_its_undo(tab, rival, *phone):
     assert "Ember trotted 2 strides." in tab.run(STORY), f"not made on {phone}"
 
 
+def places_of_buttons(tab):
+    """Where the buttons are, at each width and font size. These are set by styles, which is quick."""
+    return tab.run("""{
+        const page = document.documentElement.style, places = {}
+        for (let size = 16; size <= 24; size++) {
+            for (let width = 320; width <= innerWidth; width += 5) {
+                page.fontSize = `${size}px`
+                page.width = `${width}px`
+                places[`${width} wide, font size ${size}`] =
+                    [...document.querySelectorAll('button')].map(it => [it.offsetLeft, it.offsetTop])
+            }
+        }
+        page.fontSize = page.width = ''
+        places
+    }""")
+
+
+def previewing_an_undo_moves_no_button(tab, rival):
+    """A press previews the undo that it's on, so anything that moved would move from under it."""
+    tab.become_a_phone(700, 900, 16)
+    tab.open_first_field(rival)
+    tab.touch(EMBER)
+    before = places_of_buttons(tab)
+    for row in range(3):
+        tab.run(f"{ROWS}[{row}].focus()")
+        tab.wait_for(f"li:nth-child({row + 1}) .previewed")
+        moved = [phone for phone, places in places_of_buttons(tab).items() if places != before[phone]]
+        assert not moved, f"buttons moved on {len(moved)} phones, such as {moved[0]}"
+
+
+def each_row_takes_one_tap_however_the_page_is_scrolled(tab):
+    draw = random.Random(1)
+    tab.open_first_field(None)
+    for row, scroll in itertools.product(range(3), ["start", "center", "end"]):
+        phone = (draw.randint(320, 520), draw.randint(568, 932), draw.randint(16, 24))
+        tab.become_a_phone(*phone)
+        tab.touch(EMBER)
+        tab.touch(f"{ROWS}[{row}]", scroll)
+        assert f"Ember trotted {row + 1} stride" in tab.run(STORY), f"not made on {phone}, at the {scroll}"
+        tab.run("document.querySelector('#take-back').click()")
+        tab.wait_for(".ready")
+
+
 class QuietFiles(http.server.SimpleHTTPRequestHandler):
     def log_message(self, *_):
         pass
@@ -176,6 +220,9 @@ def main():
                 a_first_tap_shows_an_undo_and_a_second_makes_it(tab, pointer, events)
             for phone in NARROW_PHONES:
                 one_tap_on_a_row_makes_its_undo(tab, *phone)
+            for rival in [None, "cub"]:
+                previewing_an_undo_moves_no_button(tab, rival)
+            each_row_takes_one_tap_however_the_page_is_scrolled(tab)
         finally:
             tab.close()
 
