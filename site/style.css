@@ -68,11 +68,6 @@ aside {
   outline: none;
 }
 
-.headline {
-  color: var(--side, #f2c684);
-  font-weight: 600;
-}
-
 h2 {
   font-family: var(--font-heading);
   font-size: 1.2rem;

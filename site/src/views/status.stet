@@ -5,11 +5,17 @@ import ../state/hinting
 import ../state/picking
 import ../state/replaying
 
+// A press on an undo begins by previewing it. If that changed this line's height, the list would
+// move from under the press, so there's always room for the words both with a preview and without.
 pub view Status(duel: Duel) {
-  <p class="headline" role="status">{headline(duel)}</p>
+  has_preview = picking.preview is not none
+
+  <div class="status-line" data-room-for={headline(duel, not has_preview)}>
+    <p class="headline" role="status">{headline(duel, has_preview)}</p>
+  </div>
 }
 
-fn headline(duel: Duel) -> Text {
+fn headline(duel: Duel, has_preview: Bool) -> Text {
   if replaying.showing is some(showing) {
     if replaying.scene == duel.opening { return "Dawn: the opening scene, print for print." }
     return "{showing.played} of {showing.story.moves.size} moves played."
@@ -28,7 +34,11 @@ fn headline(duel: Duel) -> Text {
     return "{duel.turn.rival().title} has no undo. {whose_turn(duel)}"
   }
 
-  if game.is_computers_turn { whose_turn(duel) } else { "{whose_turn(duel)} {next_step()}" }
+  if game.is_computers_turn {
+    whose_turn(duel)
+  } else {
+    "{whose_turn(duel)} {next_step(has_preview)}"
+  }
 }
 
 fn whose_turn(duel: Duel) -> Text {
@@ -36,9 +46,9 @@ fn whose_turn(duel: Duel) -> Text {
   if game.setup.rival is none { "{duel.turn.title}'s turn." } else { "Your turn." }
 }
 
-fn next_step() -> Str {
-  if picking.preview is not none { return "Press that marker to go." }
-  if picking.offers.is_empty() { "Pick a ringed animal." } else { "Choose where it came from." }
+fn next_step(has_preview: Bool) -> Str {
+  if picking.offers.is_empty() { return "Pick a ringed animal." }
+  if has_preview { "Press that marker to go." } else { "Choose where it came from." }
 }
 
 fn verdict(outcome: Outcome) -> Text {
