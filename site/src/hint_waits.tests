@@ -1,7 +1,8 @@
 // Presses on undos that come as the undos change. In a test, a hint takes 10 ms.
 import test_tabs { BrowserTab, css, wait }
 import ./visitor {
-  Pointer, begin_match, calm, lift, middle_of, open_for, press_at, put_down, story,
+  Pointer, begin_match, board, calm, expect_ignored, hover_at, lift, middle_of, open_for, pixel_of,
+  press_at, put_down, story, take_in,
 }
 
 with test_tabs
@@ -14,7 +15,7 @@ fn open_match(pointer: Pointer) -> BrowserTab {
   tab
 }
 
-fn row(route: Str) -> Text { css(".route", text: route) }
+fn row_for(route: Str) -> Text { css(".route", text: route) }
 
 fn only_shows_the_hint(tab: BrowserTab) -> Bool {
   story(tab).is_empty()
@@ -26,7 +27,7 @@ test "a hint that comes during a click, or just before it, doesn't turn it into 
   set_time_limit(120s)
   tab = open_match(:mouse)
   tab.click("Conker the stoat")
-  place = middle_of(tab.bounding_box(row("Back west")))
+  place = middle_of(tab.bounding_box(row_for("Back west")))
   tab.click("Hint")
   put_down(tab, :mouse, place)
   wait(15ms)
@@ -37,12 +38,101 @@ test "a hint that comes during a click, or just before it, doesn't turn it into 
   wait(2s)
   expect only_shows_the_hint(tab)
 
-  tab.click(row("Back south-west, 3 strides"))
+  tab.click(row_for("Back south-west, 3 strides"))
   expect story(tab) == ["Ember trotted 3 strides."]
   expect tab.stored(:local, "match")?.contains(`"take_backs":0,"hints":1,`) == true
 
   begin_match(tab, "friend", 6190)
   tab.click("Conker the stoat")
-  tab.click(row("Back west"))
+  tab.click(row_for("Back west"))
   expect story(tab) == ["Conker wove 1 stride."]
+}
+
+type Form = row | marker
+
+fn place_of(tab: BrowserTab, column: F64, row: F64) -> (F64, F64) {
+  field = tab.bounding_box(board())
+  (x, y) = pixel_of(tab, column, row)
+  (field.x + x, field.y + y)
+}
+
+// The last of these is the hint's.
+fn embers_undos(tab: BrowserTab, form: Form) -> List<(F64, F64)> {
+  if form == :row {
+    return tab.bounding_boxes(css(".offers button")).map(middle_of)
+  }
+
+  [(1.0, 1.0), (2.0, 1.0), (3.0, 1.0), (-1.0, 2.0), (-2.0, 3.0), (-3.0, 4.0)].map(
+    ((column, row)) => place_of(tab, column, row)
+  )
+}
+
+fn scroll_to(tab: BrowserTab, form: Form) {
+  tab.scroll_by(css(".second-thoughts"), 0.0, if form == :row { 2000.0 } else { -2000.0 })
+}
+
+test "each time a hint is shown, every undo ignores a press that begins in the next 0.8 seconds" {
+  set_time_limit(240s)
+  pointer = each(Pointer.all)
+  tab = open_match(pointer)
+  for form in Form.all {
+    tab.press("?")
+    wait(10ms)
+    scroll_to(tab, form)
+    expect_ignored(tab, pointer, embers_undos(tab, form))
+    expect only_shows_the_hint(tab)
+  }
+}
+
+test "whatever changes during a press on an undo, it makes no other" {
+  set_time_limit(240s)
+  pointer = each(Pointer.all)
+  tab = open_match(pointer)
+  for form in Form.all {
+    // These pick Ember, ask for a hint with Ember picked, and ask for one with Conker picked.
+    for (before, during) in [("s", "f"), ("f", "?"), ("s", "?")] {
+      tab.press(before)
+      scroll_to(tab, form)
+      place = if form == :marker and before == "s" {
+        place_of(tab, -2.0, 1.0)
+      } else {
+        embers_undos(tab, form)[0]
+      }
+
+      put_down(tab, pointer, place)
+      tab.press(during)
+      wait(1s)
+      lift(tab, pointer)
+      expect if during == "?" { only_shows_the_hint(tab) } else { story(tab).is_empty() }
+    }
+  }
+}
+
+test "nor does a click that slides to another marker, or Enter on a row that a hint has replaced" {
+  set_time_limit(120s)
+  tab = open_match(:mouse)
+  tab.press("f")
+  put_down(tab, :mouse, place_of(tab, 1.0, 1.0))
+  hover_at(tab, 2.0, 1.0)
+  lift(tab, :mouse)
+  expect story(tab).is_empty()
+
+  tab.press("s")
+  tab.focus(css(".offers li:first-child button"))
+  tab.press("?")
+  wait(1s)
+  tab.press("enter")
+  expect only_shows_the_hint(tab)
+}
+
+test "after the wait, one click makes an undo, even if the mouse came to its marker meanwhile" {
+  set_time_limit(120s)
+  tab = open_match(:mouse)
+  tab.press("?")
+  wait(10ms)
+  hover_at(tab, 2.0, 1.0)
+  take_in()
+  tab.pointer_down()
+  tab.pointer_up()
+  expect story(tab) == ["Ember trotted 2 strides."]
 }
