@@ -1,3 +1,4 @@
+import browser
 import icons { Icon }
 import ./state/contest { Contest }
 import ./state/game
@@ -27,7 +28,8 @@ view Page() {
     on.keydown={keys.hear(event)}
     on.pointerdown={presses.begin(event)}
     on.pointerup={presses.end(event)}
-    on.pointercancel={presses.end(event)}
+    on.pointerleave={presses.end(event)}
+    on.mount={presses.stop_overtaken_presses(element)}
   >
     <header id="top" class="masthead"><h1>"Back Along the Footprints"</h1></header>
     <div class="stage">

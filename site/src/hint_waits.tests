@@ -2,7 +2,7 @@
 import test_tabs { BrowserTab, css, wait }
 import ./visitor {
   Pointer, begin_match, board, calm, expect_ignored, hover_at, lift, middle_of, open_for, pixel_of,
-  press_at, put_down, story, take_in,
+  press_at, put_down, settle, story, take_in,
 }
 
 with test_tabs
@@ -11,7 +11,8 @@ with test_tabs
 fn open_match(pointer: Pointer) -> BrowserTab {
   tab = open_for(pointer)
   calm(tab)
-  begin_match(tab, "friend", 6190)
+  tab.store(:local, "match", `{"setup":{"field":6190,"rival":null}}`)
+  settle()
   tab
 }
 

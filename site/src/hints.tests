@@ -108,6 +108,7 @@ test "on snowfield 178, the ending owns up to a take-back and a hint that was as
     expect hint(tab) == ["Conker the stoat", "Back north-east, west"]
   }
 
+  take_in()
   tab.click(css(".previewed .route"))
   wait(2s)
   for _ in 0..2 {

@@ -3,7 +3,7 @@ import test_tabs { BrowserTab, css, wait }
 import ./rules/animals { Animal }
 import ./visitor {
   board, calm, match_of, open_game, pixel_of, random_match, saved_text, settle, status, story,
-  tap_at,
+  take_in, tap_at,
 }
 
 with test_tabs
@@ -70,6 +70,7 @@ test "one tap on a hint's marker makes its undo" {
   tab.tap("Hint")
   settle()
   expect tab.texts(css(".previewed .route")) == ["Back north-east, 2 strides"]
+  take_in()
   tap_at(tab, 0.0, -1.0)
   expect story(tab)[0] == "Hazel bounded 2 strides."
 }

@@ -6,6 +6,7 @@ import ../rules/scene { Move }
 import ../search/forecast { Forecast, forecasts }
 import ../search/ways
 import ./game
+import ./presses
 
 // Any animal can be picked, to see its way home, but only one that can move has offers.
 pub var picked: Animal? = none
@@ -51,9 +52,16 @@ pub fn pick(animal: Animal?) {
 pub fn show_hint(move: Move) {
   pick(move.animal)
   @hinted = move
+  presses.start_wait(:undos)
 }
 
 pub fn point_to(target: Target?) { @pointed = target }
+
+pub fn hover(pointer: PointerEvent, target: Target?) {
+  point_to(
+    if target is some(:undo(_)) and not presses.may_preview(pointer) { none } else { target }
+  )
+}
 
 pub fn target_at(at: Point) -> Target? {
   if not @can_pick { return none }

@@ -8,6 +8,7 @@ import ../picture/targets { Target }
 import ../picture/weather
 import ../state/game
 import ../state/picking
+import ../state/presses
 import ../state/replaying
 import ../state/timing
 
@@ -19,7 +20,7 @@ live darkness = if game.duel is some(duel) {
 
 // The panel has a button for everything that can be clicked here.
 pub view Field() {
-  <div class="field" role="img" aria-label="The snowfield">
+  <div class="field" role="img" aria-label="The snowfield" on.pointerdown={begin_press(event)}>
     <canvas aria-hidden="true" on.mount={await keep_scenery_painted(element)}></canvas>
     <div class="night" style.opacity="{@darkness}"></div>
     <canvas
@@ -27,9 +28,9 @@ pub view Field() {
       role="presentation"
       class.pointing={picking.pointed is not none}
       on.mount={await keep_board_drawn(element)}
-      on.pointermove={if is_mouse(event) { picking.point_to(target_of(event)) }}
+      on.pointermove={if is_mouse(event) { picking.hover(event, target_of(event)) }}
       on.pointerleave={if is_mouse(event) { picking.point_to(none) }}
-      on.click={picking.press(target_of(event))}
+      on.click={end_press(event)}
     ></canvas>
     <canvas class="snowfall" aria-hidden="true" on.mount={await keep_snowing(element)}></canvas>
   </div>
@@ -40,6 +41,20 @@ fn is_mouse(event: PointerEvent) -> Bool { not event.touch and not event.pen }
 
 fn target_of(event: PointerEvent) -> Target? {
   picking.target_at(Point { x: event.x, y: event.y } * (layout.width / event.width))
+}
+
+fn begin_press(event: PointerEvent) {
+  some(:undo(move)) = target_of(event) else return
+  presses.begin(event, move)
+
+  // A mouse that came to rest here while a hint was new hasn't yet pointed at it.
+  if is_mouse(event) and picking.hinted is not none { picking.hover(event, :undo(move)) }
+}
+
+fn end_press(event: PointerEvent) {
+  target = target_of(event)
+  if target is some(:undo(move)) and not presses.is_meant_for(event, move) { return }
+  picking.press(target)
 }
 
 fn tableau() -> Tableau? {

@@ -6,6 +6,7 @@ import ../search/forecast { Forecast }
 import ../state/game
 import ../state/hinting
 import ../state/picking
+import ../state/presses
 import ./scrolling
 import ./words
 import ../rules/readings
@@ -21,8 +22,10 @@ pub view Offers(animal: Animal, scene: Scene) {
     <h2>{words.full_name(animal)}</h2>
     <p>{situation(animal, scene)}</p>
     <ol>
-      for i, offer in picking.offers key i {
-        <li><Offer offer={offer} label={marker_labels[i]}/></li>
+      for i, offer in picking.offers key offer.move {
+        <li on.pointerdown={presses.begin(event, offer.move)}>
+          <Offer offer={offer} label={marker_labels[i]}/>
+        </li>
       }
     </ol>
   </section>
@@ -46,9 +49,10 @@ view Offer(offer: Forecast, label: Str) {
     class="plain"
     class.dead-end={offer.way is none}
     class.previewed={picking.preview == offer}
-    on.click={game.undo(offer.move)}
-    on.pointerenter={if picking.hinted is none { picking.point_to(:undo(offer.move)) }}
-    on.pointermove={picking.point_to(:undo(offer.move))}
+    on.mousedown={presses.keep_the_focus(event, :undos)}
+    on.click={if presses.is_meant_for(event, offer.move) { game.undo(offer.move) }}
+    on.pointerenter={if picking.hinted is none { picking.hover(event, :undo(offer.move)) }}
+    on.pointermove={picking.hover(event, :undo(offer.move))}
     on.focus={picking.point_to(:undo(offer.move))}
     on.pointerleave={picking.point_to(none)}
   >
