@@ -3,8 +3,8 @@ import test_tabs { BrowserTab, becomes_true, css, wait }
 import ./rules/animals { Animal }
 import ./rules/duel { Duel }
 import ./visitor {
-  Pointer, has_story_of, lift, match_of, open_for, press_at, put_down, saved_text, settle, status,
-  story,
+  Pointer, calm, has_story_of, lift, match_of, open_for, press_at, put_down, saved_text, settle,
+  standing, status, story, take_in,
 }
 
 with test_tabs
@@ -78,4 +78,34 @@ test "a press that's held from then on keeps it too, and a later one works" {
   tab.click("Rematch")
   settle()
   expect tab.is_visible("Snowfield 22") and has_story_of(tab, match_of(22, :elder, []))
+}
+
+fn shows_the_story(tab: BrowserTab) -> Bool {
+  marked =
+    tab.texts(css(".story button")).reversed().map(line => line.ends_with("Really happened."))
+  tab.count(css(`.roster [aria-pressed="true"]`)) == 0
+    and tab.is_visible("The story so far")
+    and marked == List.filled_by(12, i => [1, 2, 3, 4, 7, 8, 10].has(i + 1))
+}
+
+test "an animal that's picked during the last undo is let go when the match ends" {
+  set_time_limit(120s)
+  pointer = each(Pointer.all)
+  tab = open_for(pointer)
+  calm(tab)
+  reach_the_last_undo(tab, lost_match())
+  press_at(tab, pointer, embers_place(pointer))
+  expect tab.texts(css(".offers h2")) == ["Ember the fox"]
+  reach_the_ending(tab)
+  expect shows_the_story(tab)
+
+  take_in()
+  tab.click("Play it forward")
+  tab.click("Done")
+  expect shows_the_story(tab)
+
+  tab.click(css("#line-3"))
+  tab.click("Ember the fox")
+  expect status(tab) == "Undo 9 of 12" and standing(tab, :ember) == "3 to go"
+  expect tab.attribute("Ember the fox", "aria-pressed") == "true"
 }
