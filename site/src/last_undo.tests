@@ -3,8 +3,8 @@ import test_tabs { BrowserTab, becomes_true, css, wait }
 import ./rules/animals { Animal }
 import ./rules/duel { Duel }
 import ./visitor {
-  Pointer, calm, has_story_of, lift, match_of, open_for, press_at, put_down, saved_text, settle,
-  standing, status, story, take_in,
+  Pointer, calm, has_story_of, lift, match_of, middle_of, open_for, press_at, put_down, saved_text,
+  settle, standing, status, story, take_in,
 }
 
 with test_tabs
@@ -108,4 +108,28 @@ test "an animal that's picked during the last undo is let go when the match ends
   tab.click("Ember the fox")
   expect status(tab) == "Undo 9 of 12" and standing(tab, :ember) == "3 to go"
   expect tab.attribute("Ember the fox", "aria-pressed") == "true"
+}
+
+test "a finished match shows its story, whatever is pressed during its last undo" {
+  set_time_limit(240s)
+  (tab, finished) = (open_for(:mouse), lost_match())
+  calm(tab)
+  for round in 0..6 {
+    reach_the_last_undo(tab, finished)
+    match round {
+      0 => tab.click("Clove the hare")
+      1 => tab.click("Pearl the hare")
+      2 => for key in ["f", "1", "1", "?"] { tab.press(key) }
+      3 => for target in [css("#line-3"), "Ember the fox", "Back to now"] { tab.click(target) }
+      4 => for target in [css("#line-3"), "Back to now", "Rime the stoat"] { tab.click(target) }
+      else => {
+        put_down(tab, :mouse, middle_of(tab.bounding_box("Conker the stoat")))
+        reach_the_ending(tab)
+        lift(tab, :mouse)
+      }
+    }
+
+    reach_the_ending(tab)
+    expect shows_the_story(tab)
+  }
 }

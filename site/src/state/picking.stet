@@ -18,6 +18,9 @@ pub var hinted: Move? = none
 // Once the match is over, there are only ways home to see in the scenes before its end.
 live can_pick = game.outcome is none or game.looking_at is not none
 
+// A picked animal takes the story's place in the panel, and a finished match has to show its story.
+tested claim if game.outcome is not none and game.looking_at is none { @picked is none }
+
 pub live offers = list_offers()
 
 pub live preview: Forecast? = @offers.first_where(offer => {
