@@ -82,7 +82,7 @@ pub fn press(target: Target?) {
 
 // An animal stays picked from one past scene to the next, to show what became of its way.
 task forget_when_the_scene_is_left {
-  restart on game.duel, game.looking_at is none
+  restart on game.duel, game.looking_at is none, @can_pick
 
   pick(none)
 }
