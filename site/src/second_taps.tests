@@ -2,8 +2,8 @@
 import test_tabs { BrowserTab, css, wait }
 import ./finished { Example }
 import ./visitor {
-  Pointer, calm, expect_ignored, lift, middle_of, open_for, press_at, put_down, saved_text, settle,
-  status, story, take_in,
+  Pointer, calm, expect_ignored, has_story_of, lift, middle_of, open_for, press_at, put_down,
+  saved_text, settle, status, story, take_in,
 }
 
 with test_tabs
@@ -75,4 +75,21 @@ test "it takes a press that begins any later, and the keyboard and “Take back�
   tab.click(css("#line-1"))
   tab.click("Take back")
   expect story(tab).size == 4
+}
+
+test "on a small phone, tapping “New match” twice only opens its dialog" {
+  set_time_limit(120s)
+  tab = open_level_match(:finger)
+  tab.resize(375, 667)
+  tab.scroll_by(css(".second-thoughts"), 0.0, 2000.0)
+  place = middle_of(tab.bounding_box("New match"))
+  press_at(tab, :finger, place)
+  wait(600ms)
+  press_at(tab, :finger, place)
+  expect tab.is_visible("A new match") and has_story_of(tab, Example.silver_truer.played())
+
+  wait(300ms)
+  press_at(tab, :finger, place)
+  settle()
+  expect not tab.is_visible("A new match") and story(tab).is_empty()
 }

@@ -185,10 +185,11 @@ pub type Pointer = mouse | finger
 
 // Begins a press at a place in the window, whatever is there.
 pub fn put_down(tab: BrowserTab, pointer: Pointer, place: (F64, F64)) {
-  page = tab.bounding_box(css("html"))
-  (x, y) = (place.0 - page.x, place.1 - page.y)
-  if pointer == :finger { return tab.finger_down(css("html"), x, y) }
-  tab.point_at(css("html"), x, y)
+  surface = if tab.count(css("dialog")) == 0 { css("html") } else { css("dialog") }
+  corner = tab.bounding_box(surface)
+  (x, y) = (place.0 - corner.x, place.1 - corner.y)
+  if pointer == :finger { return tab.finger_down(surface, x, y) }
+  tab.point_at(surface, x, y)
   tab.pointer_down()
 }
 
