@@ -20,7 +20,7 @@ TAPS = [
 ]
 
 STORY = "document.querySelector('.story')?.textContent ?? ''"
-EMBER = "document.querySelector('.roster button')"
+SAVED = "localStorage.getItem('match')"
 
 # Ember's undos on the first field go back west, by one, two and three strides.
 ROWS = "document.querySelectorAll('.offers button')"
@@ -33,6 +33,11 @@ NARROW_PHONES = [
     (None, 375, 667, 18),
     ("cub", 390, 800, 20),
 ]
+
+
+def named(name):
+    elements = "[...document.querySelectorAll('button, .offers .route')]"
+    return f"{elements}.find(it => (it.ariaLabel ?? it.textContent) == '{name}')"
 
 
 class Tab:
@@ -83,7 +88,10 @@ class Tab:
             time.sleep(0.1)
 
     def open_first_field(self, rival="tracker"):
-        saved = json.dumps({"setup": {"field": 1, "rival": rival}})
+        self.open_field(1, rival)
+
+    def open_field(self, field, rival):
+        saved = json.dumps({"setup": {"field": field, "rival": rival}})
         self.call("Page.navigate", url=f"{self.site}/paw.svg")
         self.wait_for("svg:root")
         self.run(f"localStorage.setItem('match', '{saved}')")
@@ -96,15 +104,32 @@ class Tab:
         self.call("Emulation.setDeviceMetricsOverride", width=width, height=height, deviceScaleFactor=1, mobile=True)
         self.call("Page.setFontSizes", fontSizes={"standard": font_size})
 
-    def touch(self, element, scroll="nearest"):
-        """Scrolls to an element, and puts a finger on its middle for 80 ms."""
+    def scroll_to(self, element, scroll="nearest", across=0.5, down=0.5):
+        """Returns the place that's those shares of the way across the element and down it."""
         self.run(f"{element}.scrollIntoView({{block: '{scroll}'}})")
         self.draw_frames()
         box = self.run(f"{element}.getBoundingClientRect().toJSON()")
-        middle = {"x": box["x"] + box["width"] / 2, "y": box["y"] + box["height"] / 2}
-        self.call("Input.dispatchTouchEvent", type="touchStart", touchPoints=[middle])
-        time.sleep(0.08)
-        self.call("Input.dispatchTouchEvent", type="touchEnd", touchPoints=[])
+        return {"x": box["x"] + across * box["width"], "y": box["y"] + down * box["height"]}
+
+    def press(self, pointer, place, when):
+        """Presses for 80 ms. The events say when that was, so a slow machine makes no difference."""
+        for is_down, timestamp in [(True, when), (False, when + 0.08)]:
+            time.sleep(max(0, timestamp - time.time()))
+            if pointer == "touch":
+                kind, points = ("touchStart", [place]) if is_down else ("touchEnd", [])
+                self.call("Input.dispatchTouchEvent", type=kind, touchPoints=points, timestamp=timestamp)
+            else:
+                kind = "mousePressed" if is_down else "mouseReleased"
+                details = {"pointerType": pointer, "button": "left", "clickCount": 1, **place}
+                self.call("Input.dispatchMouseEvent", type=kind, timestamp=timestamp, **details)
+        self.draw_frames()
+
+    def touch(self, element, scroll="nearest"):
+        self.press("touch", self.scroll_to(element, scroll), time.time())
+
+    def click(self, element):
+        """Presses a button as a key would."""
+        self.run(f"{element}.click()")
         self.draw_frames()
 
     def close(self):
@@ -154,7 +179,7 @@ def a_first_tap_shows_an_undo_and_a_second_makes_it(tab, pointer, events):
 def one_tap_on_a_row_makes_its_undo(tab, rival, *phone):
     tab.become_a_phone(*phone)
     tab.open_first_field(rival)
-    tab.touch(EMBER)
+    tab.touch(named("Ember the fox"))
     tab.touch(f"{ROWS}[1]")
     assert "Ember trotted 2 strides." in tab.run(STORY), f"not made on {phone}"
 
@@ -180,7 +205,7 @@ def previewing_an_undo_moves_no_button(tab, rival):
     """A press previews the undo that it's on, so anything that moved would move from under it."""
     tab.become_a_phone(700, 900, 16)
     tab.open_first_field(rival)
-    tab.touch(EMBER)
+    tab.touch(named("Ember the fox"))
     before = places_of_buttons(tab)
     for row in range(3):
         tab.run(f"{ROWS}[{row}].focus()")
@@ -195,11 +220,50 @@ def each_row_takes_one_tap_however_the_page_is_scrolled(tab):
     for row, scroll in itertools.product(range(3), ["start", "center", "end"]):
         phone = (draw.randint(320, 520), draw.randint(568, 932), draw.randint(16, 24))
         tab.become_a_phone(*phone)
-        tab.touch(EMBER)
+        tab.touch(named("Ember the fox"))
         tab.touch(f"{ROWS}[{row}]", scroll)
         assert f"Ember trotted {row + 1} stride" in tab.run(STORY), f"not made on {phone}, at the {scroll}"
-        tab.run("document.querySelector('#take-back').click()")
+        tab.click(named("Take back"))
         tab.wait_for(".ready")
+
+
+def a_second_press_loses_nothing(tab, pointer, place, uncovered):
+    """The first press puts the button that's named `uncovered` in the same place."""
+    saved, start = tab.run(SAVED), time.time()
+    tab.press(pointer, place, start)
+    assert tab.run(f"document.elementFromPoint({place['x']}, {place['y']}).textContent") == uncovered
+    tab.press(pointer, place, start + 0.7)
+    assert tab.run(SAVED) == saved, f"a second {pointer} pressed {uncovered}"
+
+
+def no_button_loses_play_by_appearing_under_a_press(tab):
+    """With larger text, the fourth undo's route takes two lines and the third's takes one."""
+    tab.open_field(28, None)
+    for animal, route in [
+        ("Ember the fox", "Back north-east"),
+        ("Pearl the hare", "Back east, south-east"),
+        ("Ember the fox", "Back north-west"),
+        ("Rime the stoat", "Back north-west, south-west, north-west"),
+    ]:
+        tab.click(named(animal))
+        tab.click(named(route))
+        tab.wait_for(".ready")
+
+    for pointer in ["touch", "pen"]:
+        tab.become_a_phone(375, 667, 20)
+        tab.click("document.querySelector('#line-0')")
+        time.sleep(1)
+        place = tab.scroll_to(named("The undo before"), down=0.9)
+        a_second_press_loses_nothing(tab, pointer, place, "Play from here")
+
+        tab.click(named("How to play"))
+        place = tab.scroll_to(named("Back to the snow"), across=0.3)
+        a_second_press_loses_nothing(tab, pointer, place, "Play from here")
+
+        tab.become_a_phone(375, 667, 16)
+        place = tab.scroll_to(named("New match"), "start")
+        a_second_press_loses_nothing(tab, pointer, place, "Begin")
+        tab.click(named("Cancel"))
 
 
 class QuietFiles(http.server.SimpleHTTPRequestHandler):
@@ -223,6 +287,7 @@ def main():
             for rival in [None, "cub"]:
                 previewing_an_undo_moves_no_button(tab, rival)
             each_row_takes_one_tap_however_the_page_is_scrolled(tab)
+            no_button_loses_play_by_appearing_under_a_press(tab)
         finally:
             tab.close()
 
