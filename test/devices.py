@@ -257,7 +257,7 @@ def no_button_loses_play_by_appearing_under_a_press(tab):
         a_second_press_loses_nothing(tab, pointer, place, "Play from here")
 
         tab.click(named("How to play"))
-        place = tab.scroll_to(named("Back to the snow"), across=0.3)
+        place = tab.scroll_to(named("Back to the snow"), across=0.3, down=0.1)
         a_second_press_loses_nothing(tab, pointer, place, "Play from here")
 
         tab.become_a_phone(375, 667, 16)

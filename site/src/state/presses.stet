@@ -1,15 +1,29 @@
 // The page can't know what a click or a tap was meant for if the controls changed just as it came,
 // so it ignores one that began too early.
 import browser
+import ../picture/layout { Point }
 import ../rules/scene { Move }
 
 // Times are in milliseconds, on the clock that events are stamped by.
 const time_to_notice = 800.0
 
-pub type Controls = ending | play_from_here | undos
+// Presses that are within this many pixels are in the same place.
+const fingertip = 24.0
 
-// `undo` is the one whose row or marker it began on.
-data Press { began: F64 = 0.0, undo: Move? = none }
+pub type Controls = ending | play_from_here | undos | begin
+
+data Press {
+  began: F64 = 0.0,
+  ended: F64 = 0.0,
+  place: Point = Point {},
+  button: browser.Element? = none,
+
+  // The undo whose row or marker it began on.
+  undo: Move? = none,
+
+  // When something else was last pressed in this place, if nowhere else has been pressed since.
+  uncovered: F64? = none,
+}
 
 var changed_at = Map<Controls, F64>()
 
@@ -19,22 +33,36 @@ var held = Map<Int, Press>()
 // The press that last began or ended, which is the one that a click belongs to.
 var latest = Press {}
 
-// The whole page reports these, since a tap's click goes to whatever is there when the finger
-// lifts.
-// A row or a marker reports its own first.
+// The page reports every press, since a tap's click goes to whatever is there when the finger
+// lifts. So does each dialog, whose presses the page doesn't hear.
 pub fn begin(down: PointerEvent, undo: Move? = none) {
+  // A row or a marker has reported this one already, with its undo.
   if @held.get(down.id)?.began == down.time_stamp { return }
-  @latest = Press { began: down.time_stamp, undo }
+
+  place = Point { x: down.client_x, y: down.client_y }
+  button = browser.event_of(down.handle)?.target?.as<browser.Element>()?.closest("button")
+  uncovered = if (place - @latest.place).length() > fingertip {
+    none
+  } else if button == @latest.button {
+    @latest.uncovered
+  } else {
+    @latest.ended
+  }
+
+  @latest = Press { began: down.time_stamp, place, button, undo, uncovered }
   @held[down.id] = @latest
 }
 
-pub fn end(up: PointerEvent) { @latest = @held.swap_remove(up.id) else return }
+pub fn end(up: PointerEvent) {
+  press = @held.swap_remove(up.id) else return
+  @latest = Press { ..press, ended: up.time_stamp }
+}
 
-// Call this when some controls appear or move, other than where a person expects them.
+// Call this as the controls appear, or change under a press that may be on its way.
 pub fn start_wait(controls: Controls) { @changed_at[controls] = window.performance.now() }
 
-fn is_early(time: F64, controls: Controls) -> Bool {
-  @changed_at.get(controls) is some(change) and time <= change + time_to_notice
+fn is_early(time: F64, change: F64?) -> Bool {
+  change is some(then) and time <= then + time_to_notice
 }
 
 // Enter and Space click a button too, and they don't wait.
@@ -43,7 +71,11 @@ fn is_from_a_key(click: PointerEvent) -> Bool {
 }
 
 pub fn is_meant(click: PointerEvent, controls: Controls) -> Bool {
-  is_from_a_key(click) or not is_early(@latest.began, controls)
+  if is_from_a_key(click) { return true }
+
+  // Controls that can lose play also wait if another press has just uncovered them.
+  if controls != :undos and is_early(@latest.began, @latest.uncovered) { return false }
+  not is_early(@latest.began, @changed_at.get(controls))
 }
 
 // A press that began on one undo is never meant for another.
@@ -53,7 +85,7 @@ pub fn is_meant_for(click: PointerEvent, undo: Move) -> Bool {
 
 // A pointer whose press would be ignored doesn't preview an undo either, so the hint stays in view.
 pub fn may_preview(pointer: PointerEvent) -> Bool {
-  not is_early(@held.get(pointer.id)?.began else pointer.time_stamp, :undos)
+  not is_early(@held.get(pointer.id)?.began else pointer.time_stamp, @changed_at.get(:undos))
 }
 
 // A press that will be ignored mustn't take the focus, or Enter would then carry it out.
@@ -69,5 +101,5 @@ pub fn stop_overtaken_presses(page: HTMLElement) {
 }
 
 fn is_overtaken(event: MouseEvent) -> Bool {
-  event.detail > 0 and @latest.undo is not none and is_early(@latest.began, :undos)
+  event.detail > 0 and @latest.undo is not none and is_early(@latest.began, @changed_at.get(:undos))
 }

@@ -1,5 +1,6 @@
 import widgets/dialog
 import ../state/game { Setup }
+import ../state/presses
 import ../search/opponent { Skill }
 import ../night/snowfield { FieldNumber }
 
@@ -18,7 +19,7 @@ pub view NewMatch(on.close) {
     on.close()
   }
 
-  <dialog.Dialog aria-label="Set up a match" on.close={on.close()}>
+  <dialog.Dialog aria-label="Set up a match" on.pointerdown={presses.begin(event)} on.pointerup={presses.end(event)} on.close={on.close()}>
     <h2>"A new match"</h2>
     <form on.submit={begin()}>
       <fieldset>
@@ -55,7 +56,14 @@ pub view NewMatch(on.close) {
       </label>
       <footer>
         <button type="button" on.click={on.close()}>"Cancel"</button>
-        <button class="primary" disabled={@field is none}>"Begin"</button>
+        <button
+          class="primary"
+          disabled={@field is none}
+          on.mousedown={presses.keep_the_focus(event, :begin)}
+          on.click={if not presses.is_meant(event, :begin) { event.prevent_default() }}
+        >
+          "Begin"
+        </button>
       </footer>
     </form>
   </dialog.Dialog>
