@@ -93,3 +93,22 @@ test "on a small phone, tapping “New match” twice only opens its dialog" {
   settle()
   expect not tab.is_visible("A new match") and story(tab).is_empty()
 }
+
+// "Take back" never waits, so nothing that goes away at a tap may lie over it.
+test "in no window is a dialog's button over “Take back”" {
+  set_time_limit(240s)
+  tab = open_level_match(:finger)
+  for (opener, closer) in [("How to play", "Back to the snow"), ("New match", "Cancel")] {
+    tab.click(opener)
+    for (width, height) in [
+      (390, 844), (320, 568), (375, 667), (667, 375), (844, 390), (768, 1024),
+    ] {
+      tab.resize(width, height)
+      tab.hover(closer)
+      take_back = tab.bounding_box(css("#take-back"))
+      expect not tab.bounding_boxes(css("dialog button")).any(button => button.overlaps(take_back))
+    }
+
+    tab.click(closer)
+  }
+}
