@@ -155,4 +155,10 @@ dialog input[inputmode],
     top: 0;
     margin-inline: -0.5rem;
   }
+
+  /* A dialog stays clear of them too, or a second tap on its button could take an undo back. */
+  dialog {
+    bottom: 4rem;
+    max-height: calc(100% - 5rem);
+  }
 }

@@ -256,11 +256,12 @@ def no_button_loses_play_by_appearing_under_a_press(tab):
         place = tab.scroll_to(named("The undo before"), down=0.9)
         a_second_press_loses_nothing(tab, pointer, place, "Play from here")
 
+        tab.become_a_phone(375, 740, 20)
         tab.click(named("How to play"))
-        place = tab.scroll_to(named("Back to the snow"), across=0.3, down=0.1)
+        place = tab.scroll_to(named("Back to the snow"), across=0.3)
         a_second_press_loses_nothing(tab, pointer, place, "Play from here")
 
-        tab.become_a_phone(375, 667, 16)
+        tab.become_a_phone(375, 610, 16)
         place = tab.scroll_to(named("New match"), "start")
         a_second_press_loses_nothing(tab, pointer, place, "Begin")
         tab.click(named("Cancel"))

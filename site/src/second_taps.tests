@@ -80,7 +80,7 @@ test "it takes a press that begins any later, and the keyboard and “Take back�
 test "on a small phone, tapping “New match” twice only opens its dialog" {
   set_time_limit(120s)
   tab = open_level_match(:finger)
-  tab.resize(375, 667)
+  tab.resize(375, 610)
   tab.scroll_by(css(".second-thoughts"), 0.0, 2000.0)
   place = middle_of(tab.bounding_box("New match"))
   press_at(tab, :finger, place)

@@ -5,7 +5,13 @@ import ../state/presses
 import ./primer { Gaits }
 
 pub view Help(on.close) {
-  <dialog.Dialog class="help" aria-label="The rules" on.pointerdown={presses.begin(event)} on.pointerup={presses.end(event)} on.close={on.close()}>
+  <dialog.Dialog
+    class="help"
+    aria-label="The rules"
+    on.pointerdown={presses.begin(event)}
+    on.pointerup={presses.end(event)}
+    on.close={on.close()}
+  >
     <h2 tabindex="-1" autofocus>"Reading the snow"</h2>
     <p>
       "The night is over, and only its tracks are left. Russet and Silver take turns to undo one move. The first side with three animals back in dens of its own color wins."

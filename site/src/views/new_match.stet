@@ -19,7 +19,12 @@ pub view NewMatch(on.close) {
     on.close()
   }
 
-  <dialog.Dialog aria-label="Set up a match" on.pointerdown={presses.begin(event)} on.pointerup={presses.end(event)} on.close={on.close()}>
+  <dialog.Dialog
+    aria-label="Set up a match"
+    on.pointerdown={presses.begin(event)}
+    on.pointerup={presses.end(event)}
+    on.close={on.close()}
+  >
     <h2>"A new match"</h2>
     <form on.submit={begin()}>
       <fieldset>
