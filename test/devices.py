@@ -267,6 +267,15 @@ def no_button_loses_play_by_appearing_under_a_press(tab):
         tab.click(named("Cancel"))
 
 
+def a_screen_readers_click_needs_no_press(tab):
+    """Some send a click that looks like a mouse's, long after any pointer was used."""
+    tab.click("document.querySelector('#line-0')")
+    time.sleep(1)
+    saved = tab.run(SAVED)
+    tab.run(f"{named('Play from here')}.dispatchEvent(new MouseEvent('click', {{bubbles: true, detail: 1}}))")
+    assert tab.run(SAVED) != saved, "it was ignored"
+
+
 class QuietFiles(http.server.SimpleHTTPRequestHandler):
     def log_message(self, *_):
         pass
@@ -289,6 +298,7 @@ def main():
                 previewing_an_undo_moves_no_button(tab, rival)
             each_row_takes_one_tap_however_the_page_is_scrolled(tab)
             no_button_loses_play_by_appearing_under_a_press(tab)
+            a_screen_readers_click_needs_no_press(tab)
         finally:
             tab.close()
 

@@ -54,7 +54,7 @@ pub fn begin(down: PointerEvent, undo: Move? = none) {
 }
 
 pub fn end(up: PointerEvent) {
-  press = @held.swap_remove(up.id) else return
+  press = @held.swap_remove(up.id) else @latest
   @latest = Press { ..press, ended: up.time_stamp }
 }
 
@@ -65,22 +65,25 @@ fn is_early(time: F64, change: F64?) -> Bool {
   change is some(then) and time <= then + time_to_notice
 }
 
-// Enter and Space click a button too, and they don't wait.
-fn is_from_a_key(click: PointerEvent) -> Bool {
-  click.click_count == 0 and not click.touch and not click.pen
+// The press that made a click. There's none if Enter, Space or a screen reader did, and those don't
+// wait. A screen reader's may look like a mouse's, except that no pointer has just been pressed.
+fn press_of(click: PointerEvent) -> Press? {
+  if click.click_count == 0 and not click.touch and not click.pen { return none }
+  if is_early(click.time_stamp, max(@latest.began, @latest.ended)) { @latest } else { none }
 }
 
 pub fn is_meant(click: PointerEvent, controls: Controls) -> Bool {
-  if is_from_a_key(click) { return true }
+  press = press_of(click) else return true
 
   // Controls that can lose play also wait if another press has just uncovered them.
-  if controls != :undos and is_early(@latest.began, @latest.uncovered) { return false }
-  not is_early(@latest.began, @changed_at.get(controls))
+  if controls != :undos and is_early(press.began, press.uncovered) { return false }
+  not is_early(press.began, @changed_at.get(controls))
 }
 
 // A press that began on one undo is never meant for another.
 pub fn is_meant_for(click: PointerEvent, undo: Move) -> Bool {
-  is_meant(click, :undos) and (is_from_a_key(click) or @latest.undo is none or @latest.undo == undo)
+  first = press_of(click)?.undo
+  is_meant(click, :undos) and (first is none or first == undo)
 }
 
 // A pointer whose press would be ignored doesn't preview an undo either, so the hint stays in view.
@@ -97,7 +100,12 @@ pub fn keep_the_focus(mousedown: PointerEvent, controls: Controls) {
 // anything. This stops it before it gets there.
 pub fn stop_overtaken_presses(page: HTMLElement) {
   page.on_mousedown(event => if is_overtaken(event) { event.prevent_default() }, capture: true)
-  page.on_click(event => if is_overtaken(event) { event.stop_propagation() }, capture: true)
+  page.on_click(event => if is_overtaken(event) { stop(event) }, capture: true)
+}
+
+fn stop(click: MouseEvent) {
+  click.stop_propagation()
+  @latest.undo = none
 }
 
 fn is_overtaken(event: MouseEvent) -> Bool {
