@@ -1,5 +1,7 @@
 # Reviews
 
+The four bugs below have since been fixed, and so has the second tap on a story's line. The owner's other questions are still open.
+
 ## 2027-01-08, at b6cbad5
 
 This review looked at presses that come just as the page changes, at failures around the page, and at the rivals in mid-match. Three bugs were found, all in the page, and each needs a press in a short stretch of time. The earlier review's bug, below, hasn't been fixed.
