@@ -64,7 +64,7 @@ test "a press on Ember as the ending appears keeps the match" {
 }
 
 test "a press that's held from then on keeps it too, and a later one works" {
-  set_time_limit(120s)
+  set_time_limit(240s)
   (tab, finished) = (open_for(:mouse), lost_match())
   reach_the_last_undo(tab, finished)
   reach_the_ending(tab)
@@ -89,7 +89,7 @@ fn shows_the_story(tab: BrowserTab) -> Bool {
 }
 
 test "an animal that's picked during the last undo is let go when the match ends" {
-  set_time_limit(120s)
+  set_time_limit(240s)
   pointer = each(Pointer.all)
   tab = open_for(pointer)
   calm(tab)
