@@ -5,9 +5,10 @@ import ./rules/duel { Duel }
 import ./rules/reckoning { reckon }
 import ./state/contest { Assists }
 import ./views/words
+import ./finished { Example }
 import ./visitor {
-  Ink, begin_match, calm, ink_at, open_game, random_match, resume, saved_text, settle, status,
-  story, take_in, undo,
+  open_for, play_out, Ink, begin_match, calm, ink_at, open_game, random_match, resume, saved_text,
+  settle, status, story, take_in, undo,
 }
 
 with test_tabs
@@ -273,4 +274,42 @@ test "a long story scrolls to the undo that's looked at, and back to its top aft
   expect status(tab) == "Undo 1 of 17" and shows_line(tab, 17) and not shows_line(tab, 1)
   tab.press("escape")
   expect shows_line(tab, 1)
+}
+
+test "the panel says why a picked animal has no undo, or else how it goes" {
+  set_time_limit(120s)
+  var played = Example.silver_truer.played()
+  played.take_back()
+  tab = open_for(:mouse)
+  calm(tab)
+  play_out(tab, played, none, 28)
+  for (animal, situation, undos) in [
+    ("Hazel the hare", "Safe in the den.", 0),
+    (
+      "Ember the fox",
+      "Trots one to three strides, in a straight line. No such way leads here now.",
+      0,
+    ),
+    ("Conker the stoat", "Weaves one to three strides, turning at every spot.", 4),
+  ] {
+    tab.click(animal)
+    expect tab.texts(css(".offers p")) == [situation] and tab.count(css(".route")) == undos
+  }
+}
+
+test "at dawn, “Play” starts a replay again, and “Done” returns to the result" {
+  set_time_limit(120s)
+  tab = open_for(:mouse)
+  calm(tab)
+  play_out(tab, Example.silver_truer.played(), none, 28)
+  take_in()
+  for button in ["Play it forward", "Play"] {
+    tab.click(button)
+    expect status(tab) == "0 of 10 moves played."
+    wait(5s)
+    expect status(tab) == "Dawn: the opening scene, print for print."
+  }
+
+  tab.click("Done")
+  expect status(tab) == "The trails ran out. Silver wins, with the truer story."
 }

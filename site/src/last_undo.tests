@@ -3,8 +3,8 @@ import test_tabs { BrowserTab, becomes_true, css, wait }
 import ./rules/animals { Animal }
 import ./rules/duel { Duel }
 import ./visitor {
-  Pointer, calm, has_story_of, lift, match_of, middle_of, open_for, press_at, put_down, saved_text,
-  settle, standing, status, story, take_in,
+  Pointer, calm, has_story_of, lift, match_of, middle_of, open_for, play_out, press_at, put_down,
+  saved_text, settle, standing, status, story, take_in,
 }
 
 with test_tabs
@@ -131,5 +131,37 @@ test "a finished match shows its story, whatever is pressed during its last undo
 
     reach_the_ending(tab)
     expect shows_the_story(tab)
+  }
+}
+
+fn silvers_player(tab: BrowserTab) -> Text { tab.texts(css(".roster.silver header p"))[0] }
+
+test "“New match” starts from the present rival, and Escape drops the one that's chosen there" {
+  set_time_limit(240s)
+  tab = open_for(:mouse)
+  calm(tab)
+  play_out(tab, lost_match(), :elder, 22)
+  expect tab.is_visible("Silver wins")
+  saved = tab.stored(:local, "match")
+  tab.click("New match")
+  expect tab.is_visible("A new match") and tab.is_checked(css("#elder"))
+  tab.click(css("#cub"))
+  tab.press("escape")
+  expect not tab.is_visible("A new match") and silvers_player(tab) == "The Elder"
+  expect tab.stored(:local, "match") == saved
+}
+
+test "“Rematch” keeps the field and the rival, and “Fresh snow” keeps just the rival" {
+  set_time_limit(240s)
+  (tab, finished) = (open_for(:mouse), lost_match())
+  calm(tab)
+  for (button, keeps_the_field) in [("Rematch", true), ("Fresh snow", false)] {
+    tab.store(:local, "match", saved_text(finished, :elder, field: 22))
+    reach_the_ending(tab)
+    take_in()
+    tab.click(button)
+    settle()
+    expect tab.is_visible("Snowfield 22") == keeps_the_field and silvers_player(tab) == "The Elder"
+    expect story(tab).is_empty() and status(tab) == "Your turn. Pick a ringed animal."
   }
 }

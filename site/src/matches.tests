@@ -1,6 +1,6 @@
 // Starting, interrupting and resuming a match.
 import test_tabs { css, wait }
-import ./visitor { begin_match, open_game, settle, status, story, undo }
+import ./visitor { begin_match, open_for, open_game, settle, status, story, undo }
 
 with test_tabs
 
@@ -121,4 +121,40 @@ test "clicking at random never breaks the page" {
   tab = open_game()
   tab.set_frame_rate(1)
   tab.run_random_steps(40)
+}
+
+test "the status line says what to do next, and an animal's button lets go of it again" {
+  set_time_limit(120s)
+  tab = open_for(:mouse)
+  begin_match(tab, "friend", 1)
+  tab.click("Ember the fox")
+  expect status(tab) == "Russet's turn. Choose where it came from."
+  tab.hover(css(".route", text: "Back west, 2 strides"))
+  expect status(tab) == "Russet's turn. Press that marker to go."
+  tab.click("Ember the fox")
+  expect status(tab) == "Russet's turn. Pick a ringed animal."
+  expect tab.is_visible("It's dawn. Undo the night.")
+}
+
+test "while a pounce is undone, the status line says who is back" {
+  set_time_limit(120s)
+  tab = open_for(:mouse)
+  begin_match(tab, "friend", 1)
+  undo(tab, "Ember the fox", "Back west, 3 strides")
+  tab.click("Slate the fox")
+  tab.click(css(".route", text: "Leap south-east"))
+  wait(500ms)
+  expect status(tab) == "Slate undoes a pounce. Bracken is back!"
+  wait(1s)
+  expect status(tab) == "Russet's turn. Pick a ringed animal."
+}
+
+test "a saved match whose text is cut short gives way to the first field" {
+  set_time_limit(120s)
+  tab = open_for(:mouse)
+  tab.store(:local, "match", `{"setup":{"field":28,"ri`)
+  tab.reload()
+  settle()
+  expect tab.is_visible("Snowfield 1") and tab.is_visible("The Tracker")
+  expect status(tab) == "Your turn. Pick a ringed animal."
 }

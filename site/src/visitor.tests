@@ -1,7 +1,7 @@
 // Helpers for using the page as a person would. Spots are given by column and row from the middle.
 import json
 import random
-import test_tabs { BoundingBox, BrowserTab, TestColor, css, open_blank_tab, wait }
+import test_tabs { BoundingBox, BrowserTab, TestColor, becomes_true, css, open_blank_tab, wait }
 import ./night/snowfield
 import ./rules/animals { Animal }
 import ./rules/duel { Duel }
@@ -235,4 +235,18 @@ pub fn expect_ignored(tab: BrowserTab, pointer: Pointer, places: [(F64, F64)]) {
   lift(tab, pointer)
   wait(1s)
   expect snapshot(tab) == untouched
+}
+
+// Begins a match, and makes each of its undos that's a person's from the panel.
+pub fn play_out(tab: BrowserTab, played: Duel, rival: Skill?, field: Int) {
+  begin_match(tab, rival?.name else "friend", field)
+  for move in reverse played.undone {
+    if rival is not none and move.animal.side == :silver { continue }
+    expect becomes_true(10s, () => tab.count(css(".ready")) > 0)
+    tab.click(words.full_name(move.animal))
+    tab.click(css(".route", text: words.route(move)))
+  }
+
+  expect becomes_true(10s, () => tab.count(css(".ready, .ending")) > 0)
+  expect has_story_of(tab, played)
 }
