@@ -26,9 +26,9 @@ view Page() {
   <main
     class="dark"
     on.keydown={keys.hear(event)}
-    on.pointerdown={presses.begin(event)}
-    on.pointerup={presses.end(event)}
-    on.pointerleave={presses.end(event)}
+    on.pointerdown={presses.hear_down(event)}
+    on.pointerup={presses.hear_up(event)}
+    on.pointerleave={presses.hear_up(event)}
     on.mount={presses.stop_overtaken_presses(element)}
   >
     <header id="top" class="masthead"><h1>"Back Along the Footprints"</h1></header>

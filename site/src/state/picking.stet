@@ -55,7 +55,7 @@ pub fn pick(animal: Animal?) {
 pub fn show_hint(move: Move) {
   pick(move.animal)
   @hinted = move
-  presses.start_wait(:undos)
+  presses.note(:hint_shown)
 }
 
 pub fn point_to(target: Target?) { @pointed = target }

@@ -13,12 +13,12 @@ pub view Ending(duel: Duel, reckoning: Reckoning, is_covered: Bool) {
   task wait_to_be_seen {
     run while not is_covered
 
-    presses.start_wait(:ending)
+    presses.note(:ending_shown)
   }
 
-  fn is_meant(click: PointerEvent) -> Bool { presses.is_meant(click, :ending) }
+  fn is_meant(click: PointerEvent) -> Bool { presses.is_meant(click, :ending_card) }
 
-  <section class="ending light" on.mousedown={presses.keep_the_focus(event, :ending)}>
+  <section class="ending light" on.mousedown={presses.keep_the_focus(event, :ending_card)}>
     if reckoning.outcome is :won(side) | :ahead(side) | :truer(side) {
       <div class="winners">
         for animal in side.animals() {

@@ -45,7 +45,7 @@ fn target_of(event: PointerEvent) -> Target? {
 
 fn begin_press(event: PointerEvent) {
   some(:undo(move)) = target_of(event) else return
-  presses.begin(event, move)
+  presses.hear_down_on(event, move)
 
   // A mouse that came to rest here while a hint was new hasn't yet pointed at it.
   if is_mouse(event) and picking.hinted is not none { picking.hover(event, :undo(move)) }
@@ -53,7 +53,7 @@ fn begin_press(event: PointerEvent) {
 
 fn end_press(event: PointerEvent) {
   target = target_of(event)
-  if target is some(:undo(move)) and not presses.is_meant_for(event, move) { return }
+  if target is some(:undo(move)) and not presses.is_meant(event, :undo(move)) { return }
   picking.press(target)
 }
 

@@ -8,8 +8,8 @@ pub view Help(on.close) {
   <dialog.Dialog
     class="help"
     aria-label="The rules"
-    on.pointerdown={presses.begin(event)}
-    on.pointerup={presses.end(event)}
+    on.pointerdown={presses.hear_down(event)}
+    on.pointerup={presses.hear_up(event)}
     on.close={on.close()}
   >
     <h2 tabindex="-1" autofocus>"Reading the snow"</h2>

@@ -21,8 +21,8 @@ pub view NewMatch(on.close) {
 
   <dialog.Dialog
     aria-label="Set up a match"
-    on.pointerdown={presses.begin(event)}
-    on.pointerup={presses.end(event)}
+    on.pointerdown={presses.hear_down(event)}
+    on.pointerup={presses.hear_up(event)}
     on.close={on.close()}
   >
     <h2>"A new match"</h2>
@@ -64,8 +64,8 @@ pub view NewMatch(on.close) {
         <button
           class="primary"
           disabled={@field is none}
-          on.mousedown={presses.keep_the_focus(event, :begin)}
-          on.click={if not presses.is_meant(event, :begin) { event.prevent_default() }}
+          on.mousedown={presses.keep_the_focus(event, :begin_match)}
+          on.click={if not presses.is_meant(event, :begin_match) { event.prevent_default() }}
         >
           "Begin"
         </button>

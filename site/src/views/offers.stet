@@ -23,7 +23,7 @@ pub view Offers(animal: Animal, scene: Scene) {
     <p>{situation(animal, scene)}</p>
     <ol>
       for i, offer in picking.offers key offer.move {
-        <li on.pointerdown={presses.begin(event, offer.move)}>
+        <li on.pointerdown={presses.hear_down_on(event, offer.move)}>
           <Offer offer={offer} label={marker_labels[i]}/>
         </li>
       }
@@ -49,8 +49,8 @@ view Offer(offer: Forecast, label: Str) {
     class="plain"
     class.dead-end={offer.way is none}
     class.previewed={picking.preview == offer}
-    on.mousedown={presses.keep_the_focus(event, :undos)}
-    on.click={if presses.is_meant_for(event, offer.move) { game.undo(offer.move) }}
+    on.mousedown={presses.keep_the_focus(event, :undo(offer.move))}
+    on.click={if presses.is_meant(event, :undo(offer.move)) { game.undo(offer.move) }}
     on.pointerenter={if picking.hinted is none { picking.hover(event, :undo(offer.move)) }}
     on.pointermove={picking.hover(event, :undo(offer.move))}
     on.focus={picking.point_to(:undo(offer.move))}

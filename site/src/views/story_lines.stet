@@ -26,7 +26,7 @@ view Line(undo: Forecast, at: Int) {
     class="plain"
     aria-current={game.looking_at == at}
     on.click={
-      presses.start_wait(:play_from_here)
+      presses.note(:line_pressed)
       game.look_at(at)
       scrolling.show_with_the_snow("line-{at}")
     }
