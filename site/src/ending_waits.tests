@@ -74,6 +74,14 @@ test "however the ending appears, its buttons ignore a press that begins in the 
   }
 }
 
+test "a stray press on the card's words leaves the focus where it was" {
+  set_time_limit(120s)
+  tab = open_at_the_ending(:mouse)
+  bring_back(tab, :another_tab)
+  expect tab.is_focused("Play it forward")
+  expect_ignored(tab, :mouse, [middle_of(tab.bounding_box(css(".ending h2")))])
+}
+
 test "they ignore a press that began before it appeared" {
   set_time_limit(240s)
   pointer = each(Pointer.all)

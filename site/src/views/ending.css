@@ -45,7 +45,7 @@
   gap: inherit;
 }
 
-.again button {
+.again :global(button) {
   flex: auto;
   padding-inline: 0;
 }

@@ -2,9 +2,10 @@
 import icons { Icon }
 import ../rules/duel { Duel }
 import ../rules/reckoning { Reckoning }
-import ../state/game { Setup }
+import ../state/game
 import ../state/presses
 import ../state/replaying { Showing }
+import ./guarded_button { GuardedButton }
 import ./portrait { Portrait }
 import ./story_lines { StoryLines }
 import ./words
@@ -16,8 +17,7 @@ pub view Ending(duel: Duel, reckoning: Reckoning, is_covered: Bool) {
     presses.note(:ending_shown)
   }
 
-  fn is_meant(click: PointerEvent) -> Bool { presses.is_meant(click, :ending_card) }
-
+  // A stray press between the buttons leaves the focus on "Play it forward" too.
   <section class="ending light" on.mousedown={presses.keep_the_focus(event, :ending_card)}>
     if reckoning.outcome is :won(side) | :ahead(side) | :truer(side) {
       <div class="winners">
@@ -34,28 +34,16 @@ pub view Ending(duel: Duel, reckoning: Reckoning, is_covered: Bool) {
       "True undos: Russet {reckoning.count(:russet)}, Silver {reckoning.count(:silver)}."
     </p>
     if words.owning_up(game.assists) is some(sentence) { <p class="assists">{sentence}</p> }
-    <button class="primary" autofocus on.click={if is_meant(event) { replaying.show(:ours) }}>
+    <GuardedButton command={:replay(:ours)} class="primary" autofocus>
       "Play it forward"
-    </button>
-    <button on.click={if is_meant(event) { replaying.show(:truth) }}>
-      "See what really happened"
-    </button>
+    </GuardedButton>
+    <GuardedButton command={:replay(:truth)}>"See what really happened"</GuardedButton>
     <div class="again">
-      <button disabled={not game.can_take_back} on.click={if is_meant(event) { game.take_back() }}>
+      <GuardedButton command={:take_back} disabled={not game.can_take_back}>
         "Take back"
-      </button>
-      <button on.click={if is_meant(event) { game.start(game.setup) }}>
-        "Rematch"
-      </button>
-      <button
-        on.click={
-          if is_meant(event) {
-            game.start(Setup { ..game.setup, field: game.random_field() })
-          }
-        }
-      >
-        "Fresh snow"
-      </button>
+      </GuardedButton>
+      <GuardedButton command={:rematch}>"Rematch"</GuardedButton>
+      <GuardedButton command={:fresh_snow}>"Fresh snow"</GuardedButton>
     </div>
   </section>
 }

@@ -13,7 +13,7 @@ b {
   margin-top: 0.35rem;
 }
 
-button:not(.icon) {
+.controls :global(button:not(.icon)) {
   padding-inline: 0.45rem;
   font-size: inherit;
 }

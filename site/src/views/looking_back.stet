@@ -2,7 +2,7 @@
 import icons { Icon }
 import ../rules/scene { Move }
 import ../state/game
-import ../state/presses
+import ./guarded_button { GuardedButton }
 import ./scrolling
 import ./words
 
@@ -26,12 +26,7 @@ pub view LookingBack(undo: Move) {
       </button>
       <button on.click={game.stop_looking()}>"Back to now"</button>
       if game.can_play_from_here {
-        <button
-          on.mousedown={presses.keep_the_focus(event, :play_from_here)}
-          on.click={if presses.is_meant(event, :play_from_here) { game.play_from_here() }}
-        >
-          "Play from here"
-        </button>
+        <GuardedButton command={:play_from_here}>"Play from here"</GuardedButton>
       }
     </div>
   </section>

@@ -3,6 +3,7 @@ import ../state/game { Setup }
 import ../state/presses
 import ../search/opponent { Skill }
 import ../night/snowfield { FieldNumber }
+import ./guarded_button { GuardedButton }
 
 table description(skill: Skill) -> Str {
   :cub     => "Follows its nose."
@@ -61,14 +62,9 @@ pub view NewMatch(on.close) {
       </label>
       <footer>
         <button type="button" on.click={on.close()}>"Cancel"</button>
-        <button
-          class="primary"
-          disabled={@field is none}
-          on.mousedown={presses.keep_the_focus(event, :begin_match)}
-          on.click={if not presses.is_meant(event, :begin_match) { event.prevent_default() }}
-        >
+        <GuardedButton command={:begin_match} class="primary" disabled={@field is none}>
           "Begin"
-        </button>
+        </GuardedButton>
       </footer>
     </form>
   </dialog.Dialog>

@@ -1,15 +1,16 @@
 // The animal that's been picked, with a button for each of its undos.
 import ../picture/targets { marker_labels }
 import ../rules/animals { Animal }
+import ../rules/readings
 import ../rules/scene { Scene }
 import ../search/forecast { Forecast }
 import ../state/game
 import ../state/hinting
 import ../state/picking
 import ../state/presses
+import ./guarded_button { GuardedButton }
 import ./scrolling
 import ./words
-import ../rules/readings
 
 pub view Offers(animal: Animal, scene: Scene) {
   task follow_a_hint {
@@ -45,12 +46,11 @@ fn situation(animal: Animal, scene: Scene) -> Text {
 
 // A hint may bring this up under a mouse that's at rest, which then has to move to point at it.
 view Offer(offer: Forecast, label: Str) {
-  <button
+  <GuardedButton
+    command={:undo(offer.move)}
     class="plain"
     class.dead-end={offer.way is none}
     class.previewed={picking.preview == offer}
-    on.mousedown={presses.keep_the_focus(event, :undo(offer.move))}
-    on.click={if presses.is_meant(event, :undo(offer.move)) { game.undo(offer.move) }}
     on.pointerenter={if picking.hinted is none { picking.hover(event, :undo(offer.move)) }}
     on.pointermove={picking.hover(event, :undo(offer.move))}
     on.focus={picking.point_to(:undo(offer.move))}
@@ -65,5 +65,5 @@ view Offer(offer: Forecast, label: Str) {
     for hindered in offer.setbacks key hindered.animal {
       <small class="setback {hindered.animal.side.name}">{words.setback(hindered)}</small>
     }
-  </button>
+  </GuardedButton>
 }
