@@ -26,7 +26,7 @@ test "on snowfield 178, the Cub takes its win" {
   expect answer(edit played, :cub) == "Birch: Back north-east, north-west"
   play(edit played, :conker, "Back north-east, west")
   expect answer(edit played, :cub) == "Birch: Back north-east, 2 strides"
-  expect played.outcome() == :won(:silver)
+  expect played.finish() == :won(:silver)
 }
 
 test "on snowfield 272, the Cub doesn't walk Pearl into a dead end" {

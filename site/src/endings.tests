@@ -2,7 +2,7 @@
 import test_tabs { BoundingBox, BrowserTab, css, wait }
 import ./night/snowfield
 import ./rules/duel { Duel }
-import ./rules/reckoning { reckon }
+import ./rules/reckoning { Outcome, reckon }
 import ./state/contest { Assists }
 import ./views/words
 import ./finished { Example }
@@ -136,9 +136,7 @@ test "the page says when a side has to wait" {
   set_time_limit(120s)
   tab = resume(
     random_match(
-      it => it.outcome() is none
-        and it.turn == :russet
-        and it.undone.first()?.animal.side == :russet
+      it => it.finish() is none and it.turn == :russet and it.undone.first()?.animal.side == :russet
     )
   )
   expect status(tab) == "Silver has no undo. Russet's turn."
@@ -147,12 +145,8 @@ test "the page says when a side has to wait" {
 test "the page says how a match ends when the trails run out" {
   set_time_limit(120s)
   (outcome, heading, verdict) = each(
-    (duel.Outcome.drawn, "A draw", "The trails ran out, and it's a draw."),
-    (
-      duel.Outcome.ahead(:silver),
-      "Silver wins",
-      "The trails ran out. Silver wins, with more home.",
-    ),
+    (Outcome.drawn, "A draw", "The trails ran out, and it's a draw."),
+    (Outcome.ahead(:silver), "Silver wins", "The trails ran out. Silver wins, with more home."),
   )
   night = snowfield.true_story(1)
   tab = resume(random_match(it => reckon(it, night)?.outcome == outcome))

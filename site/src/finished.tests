@@ -1,8 +1,8 @@
 // Matches that have been played to their end, and which of their undos really happened.
 import ./night/snowfield
 import ./rules/animals { Animal }
-import ./rules/duel { Duel, Outcome }
-import ./rules/reckoning { reckon }
+import ./rules/duel { Duel }
+import ./rules/reckoning { Outcome, reckon }
 import ./search/opponent { Skill }
 import ./visitor { match_of }
 

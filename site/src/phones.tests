@@ -12,7 +12,7 @@ with test_tabs
 fn open_long_match() -> BrowserTab {
   tab = open_game(is_phone: true)
   calm(tab)
-  played = random_match(it => it.undone.size == 14 and it.outcome() is none)
+  played = random_match(it => it.undone.size == 14 and it.finish() is none)
   tab.store(:local, "match", saved_text(played, none))
   settle()
   tab

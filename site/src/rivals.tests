@@ -14,7 +14,7 @@ fn choice(played: Duel, skill: Skill) -> Move {
   opponent.choose(played.scene, :silver, skill.turns_ahead) else panic("Silver has an undo")
 }
 
-fn is_silvers_turn(played: Duel) -> Bool { played.outcome() is none and played.turn == :silver }
+fn is_silvers_turn(played: Duel) -> Bool { played.finish() is none and played.turn == :silver }
 
 // Several undos can have the same sentence, so this reads the saved match too.
 fn comes_to(tab: BrowserTab, played: Duel) -> Bool {
@@ -57,7 +57,7 @@ test "the computer plays a whole match as its player would, and wins it" {
   tab.set_frame_rate(1)
   begin_match(tab, "tracker", 2)
   var played = Duel(snowfield.opening(2))
-  while played.outcome() is none {
+  while played.finish() is none {
     move = if played.turn == :silver { choice(played, :tracker) } else { played.choices()[0] }
     if played.turn == :russet {
       wait(450ms)

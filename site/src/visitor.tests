@@ -167,7 +167,7 @@ pub fn match_of(field: Int, rival: Skill?, undos: [(Animal, Str)]) -> Duel {
   for (animal, route) in undos {
     play(edit played, animal, route)
     skill = rival else continue
-    while played.outcome() is none and played.turn == :silver {
+    while played.finish() is none and played.turn == :silver {
       expect played.undo(opponent.reply(played.scene, skill)?.move else panic("Silver has an undo"))
     }
   }

@@ -57,9 +57,9 @@ fn race_length(scene: Scene, side: Side) -> Int? {
 // and a loser who's just one animal short.
 fn makes_a_close_match(scene: Scene) -> Bool {
   var trial = Duel(scene), is_contested = false
-  while trial.outcome() is none {
-    move =
-      rehearsal.choose(trial.scene, trial.turn) else panic("a match with no result has an undo")
+  while trial.finish() is none {
+    move = rehearsal.choose(trial.scene, trial.turn)
+      else panic("a match that hasn't finished has an undo")
     is_contested = is_contested or yardstick.hinders_a_rival(trial.scene, move)
     if not trial.undo(move) { panic("the player only chooses allowed undos") }
   }

@@ -37,7 +37,7 @@ test "matches that are played at random come to an end, and replay to their open
     while rng.choice(match_so_far.choices()) is some(move) { expect match_so_far.undo(move) }
 
     erased = match_so_far.undone.flat_map(move => move.prints)
-    expect match_so_far.outcome() is not none and Set.of(erased).size == erased.size
+    expect match_so_far.finish() is not none and Set.of(erased).size == erased.size
     expect replay(match_so_far.scene, match_so_far.undone) == scene
   }
 }

@@ -9,9 +9,9 @@ import ./story { Story, leads_to }
 
 pub const homes_to_win = 3
 
-// All but `won` are for when the tracks run out before anyone has three home. A duel can't see what
-// really happened, so it calls every level match drawn, and only a reckoning finds a side `truer`.
-pub type Outcome = won(Side) | ahead(Side) | truer(Side) | drawn
+// How play stopped. All but `won` are for when the tracks run out before anyone has three home. A
+// duel can't see what really happened, so it takes a reckoning to settle one that's `level`.
+pub type Finish = won(Side) | ahead(Side) | level
 
 // The moves that have been undone are kept in the order of the story, so the latest undo is first.
 pub type Duel {
@@ -75,7 +75,7 @@ fn next_to_move(scene: Scene, due: Side) -> Side {
   if undos(scene, due).is_empty() { due.rival() } else { due }
 }
 
-pub fn Duel.outcome(self) -> Outcome? {
+pub fn Duel.finish(self) -> Finish? {
   claim (result is some(:won(_))) == any side: Side { @scene.home_count(side) >= 3 }
   claim if result is some(:won(side)) { @scene.home_count(side) >= 3 }
 
@@ -88,9 +88,9 @@ pub fn Duel.outcome(self) -> Outcome? {
   spec silver_homes = @scene.home_count(:silver)
   claim (result == :ahead(:russet)) == (has_run_out and russet_homes > silver_homes)
   claim (result == :ahead(:silver)) == (has_run_out and silver_homes > russet_homes)
-  claim (result == :drawn) == (has_run_out and russet_homes == silver_homes)
+  claim (result == :level) == (has_run_out and russet_homes == silver_homes)
 
-  // A match never hangs with nothing to choose, and never goes on once it has a result.
+  // A match never hangs with nothing to choose, and never goes on once it has finished.
   claim (result is none) == any move: Move { @allows(move) }
 
   for side in Side.all {
@@ -100,7 +100,7 @@ pub fn Duel.outcome(self) -> Outcome? {
   if not undos(@scene, @turn).is_empty() { return none }
   lead = @scene.home_count(:russet) - @scene.home_count(:silver)
   if lead == 0 {
-    :drawn
+    :level
   } else {
     :ahead(if lead > 0 { :russet } else { :silver })
   }
@@ -115,7 +115,7 @@ pub spec fn Duel.allows(self, move: Move) -> Bool {
 pub fn Duel.choices(self) -> List<Move> {
   claim every move: Move { result.has(move) == @allows(move) }
 
-  if @outcome() is none { undos(@scene, @turn) } else { [] }
+  if @finish() is none { undos(@scene, @turn) } else { [] }
 }
 
 // Returns false if the undo is refused.

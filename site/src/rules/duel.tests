@@ -21,9 +21,9 @@ test "the sides take turns, and the first with three animals home wins" {
   expect not duel.undo(conker_sets_out())
   expect duel.undo(slate_sets_out())
   expect not duel.undo(ember_sets_out())
-  expect duel.outcome() is none
+  expect duel.finish() is none
   expect duel.undo(conker_sets_out())
-  expect duel.outcome() == :won(:russet)
+  expect duel.finish() == :won(:russet)
   expect duel.story().moves == moves and replay(duel.story().start, moves) == duel.opening
 }
 
@@ -50,20 +50,20 @@ test "Russet goes first, unless it has nothing to undo" {
 test "making the last undo doesn't save the side that's behind" {
   var duel =
     duel_after([slate_sets_out()], [:hazel, :bracken, :clove, :rime, :mist, :birch, :pearl])
-  expect duel.outcome() is none
+  expect duel.finish() is none
   expect duel.undo(slate_sets_out())
-  expect duel.outcome() == :ahead(:russet)
+  expect duel.finish() == :ahead(:russet)
 }
 
 test "when the tracks run out, the side with more animals home is ahead" {
   var duel =
     duel_after([slate_sets_out()], [:conker, :hazel, :bracken, :clove, :mist, :birch, :pearl])
   expect duel.undo(slate_sets_out())
-  expect duel.outcome() == :ahead(:silver)
+  expect duel.finish() == :ahead(:silver)
 }
 
-test "when the tracks run out with the sides level, it's a draw" {
-  expect duel_after([], [:hazel, :bracken, :clove, :mist, :birch, :pearl]).outcome() == :drawn
+test "when the tracks run out with as many home on each side, they're level" {
+  expect duel_after([], [:hazel, :bracken, :clove, :mist, :birch, :pearl]).finish() == :level
 }
 
 test "taking back each undo passes through the match as it was, even from a win or a wait" {
@@ -75,10 +75,10 @@ test "taking back each undo passes through the match as it was, even from a win 
     expect duel.undo(move)
   }
 
-  expect duel.outcome() == :won(:russet)
+  expect duel.finish() == :won(:russet)
   for earlier in reverse past {
     duel.take_back()
-    expect duel == earlier and duel.outcome() is none
+    expect duel == earlier and duel.finish() is none
   }
 }
 

@@ -1,14 +1,17 @@
 // How well a finished match read the snow, which settles one that would have been a draw.
 import ./animals { Side }
-import ./duel { Duel, Outcome }
+import ./duel { Duel, Finish }
 import ./scene { Move }
 import ./story { Story, leads_to, replay }
 
+// A match's result. A level finish goes to the side that's `truer`, or else is `drawn`.
+pub type Outcome = won(Side) | ahead(Side) | truer(Side) | drawn
+
 pub type Reckoning { pub readonly true_undos: List<Move>, pub readonly outcome: Outcome }
 
-pub fn Reckoning.count(self, side: Side) -> Int {
-  @true_undos.count(move => move.animal.side == side)
-}
+pub fn Reckoning.count(self, side: Side) -> Int { count_of(@true_undos, side) }
+
+fn count_of(undos: [Move], side: Side) -> Int { undos.count(move => move.animal.side == side) }
 
 // Whether the animal made just this move, at any point of the night.
 spec fn really_happened(undo: Move, night: Story) -> Bool {
@@ -30,7 +33,7 @@ spec fn true_undos_of(side: Side, duel: Duel, night: Story) -> Int {
 // This is none until the match is over, or if the night isn't one that left its tracks.
 pub fn reckon(duel: Duel, night: Story) -> Reckoning? {
   claim (result is not none)
-    == (duel.outcome() is not none and leads_to(night.start, night.moves, duel.opening))
+    == (duel.finish() is not none and leads_to(night.start, night.moves, duel.opening))
 
   claim if result is some(found) {
     every move: Move {
@@ -40,7 +43,7 @@ pub fn reckon(duel: Duel, night: Story) -> Reckoning? {
 
   spec russet = true_undos_of(:russet, duel, night)
   spec silver = true_undos_of(:silver, duel, night)
-  spec is_level = duel.outcome() == :drawn
+  spec is_level = duel.finish() == :level
   claim if result is some(found) {
     found.count(:russet) == russet and found.count(:silver) == silver
   }
@@ -52,12 +55,18 @@ pub fn reckon(duel: Duel, night: Story) -> Reckoning? {
   }
 
   // No other result changes, so nobody loses to a side that has fewer animals home.
-  claim if result is some(found) and not is_level { duel.outcome() == found.outcome }
+  claim if result is some(found) {
+    every side: Side {
+      (found.outcome == :won(side)) == (duel.finish() == :won(side))
+        and (found.outcome == :ahead(side)) == (duel.finish() == :ahead(side))
+    }
+  }
+
   claim if result?.outcome is some(:truer(side)) {
     duel.scene.home_count(side) == duel.scene.home_count(side.rival())
   }
 
-  by_homes = try duel.outcome()
+  finish = try duel.finish()
   if replay(night.start, night.moves) != duel.opening { return none }
 
   // Both stories end in the same scene, so they agree on where each hare was caught.
@@ -66,13 +75,18 @@ pub fn reckon(duel: Duel, night: Story) -> Reckoning? {
   }
 
   true_undos = duel.undone.filter(move => night.moves.has(move))
-  var reckoning = Reckoning { true_undos, outcome: by_homes }
-  lead = reckoning.count(:russet) - reckoning.count(:silver)
-  if by_homes == :drawn and lead != 0 {
-    reckoning.outcome = :truer(if lead > 0 { :russet } else { :silver })
-  }
+  lead = count_of(true_undos, :russet) - count_of(true_undos, :silver)
+  Reckoning { true_undos, outcome: settle(finish, lead) }
+}
 
-  reckoning
+// The lead is Russet's, in true undos.
+fn settle(finish: Finish, lead: Int) -> Outcome {
+  match finish {
+    :won(side) => :won(side)
+    :ahead(side) => :ahead(side)
+    :level if lead == 0 => :drawn
+    :level => :truer(if lead > 0 { :russet } else { :silver })
+  }
 }
 
 proof fn a_true_undo_equals_a_real_move(duel: Duel, night: Story, undo: Move) {

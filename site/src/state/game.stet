@@ -4,7 +4,7 @@ import storage
 import worker
 import ../night/snowfield { FieldNumber }
 import ../picture/poses { Motion }
-import ../rules/duel { Duel, Outcome }
+import ../rules/duel { Duel }
 import ../rules/scene { Move, Scene }
 import ../search/forecast { Retraced, retrace }
 import ../search/opponent { Hint, Skill }
@@ -48,9 +48,10 @@ pub live can_play_from_here =
 // This is the match, except while an undo is being shown.
 live at_rest: Contest? = if @rewinding is none { @contest } else { none }
 
-pub live outcome: Outcome? = @at_rest?.duel.outcome()
+// The last undo has been made and shown. The result is replaying.stet's to give.
+pub live is_over = @at_rest?.duel.finish() is not none
 
-pub live is_computers_turn = @at_rest?.is_computers_turn() == true and @outcome is none
+pub live is_computers_turn = @at_rest?.is_computers_turn() == true and not @is_over
 
 // The undos that a person may make now.
 pub live choices: List<Move> = if @at_rest is some(contest)

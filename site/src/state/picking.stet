@@ -16,10 +16,10 @@ pub var pointed: Target? = none
 pub var hinted: Move? = none
 
 // Once the match is over, there are only ways home to see in the scenes before its end.
-live can_pick = game.outcome is none or game.looking_at is not none
+live can_pick = not game.is_over or game.looking_at is not none
 
 // A picked animal takes the story's place in the panel, and a finished match has to show its story.
-tested claim if game.outcome is not none and game.looking_at is none { @picked is none }
+tested claim if game.is_over and game.looking_at is none { @picked is none }
 
 pub live offers = list_offers()
 

@@ -30,7 +30,7 @@ var night: Story? = none
 
 // This has the match's final result. It waits for this field's night, so no win is first shown as a
 // draw.
-pub live reckoning: Reckoning? = if game.outcome is not none
+pub live reckoning: Reckoning? = if game.is_over
     and game.duel is some(duel)
     and @night is some(night) {
   reckon(duel, night)

@@ -1,5 +1,6 @@
 // One line that says whose turn it is, or how the match ended.
-import ../rules/duel { Duel, Outcome }
+import ../rules/duel { Duel }
+import ../rules/reckoning { Outcome }
 import ../state/game
 import ../state/hinting
 import ../state/picking
@@ -28,7 +29,7 @@ fn headline(duel: Duel, has_preview: Bool) -> Text {
   }
 
   if replaying.reckoning is some(reckoning) { return verdict(reckoning.outcome) }
-  if game.outcome is not none { return "Checking what really happened…" }
+  if game.is_over { return "Checking what really happened…" }
   if hinting.ask.running { return "{whose_turn(duel)} Working out a hint…" }
   if duel.undone.first()?.animal.side == duel.turn {
     return "{duel.turn.rival().title} has no undo. {whose_turn(duel)}"
