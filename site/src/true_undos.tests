@@ -85,7 +85,7 @@ test "each finished match has its own marks, counts and result, whichever came b
   }
 }
 
-test "the mark comes after all that a line says of hindrances" {
+test "the mark comes after all that a line says of setbacks" {
   set_time_limit(120s)
   undos: List<(Animal, Str)> = [
     (:conker, "Back north-east"),

@@ -1,12 +1,12 @@
 // Draws one frame of everything that changes: the tracks, the pounce marks, the animals and the
-// hints.
+// overlays.
 import ../rules/animals { Animal }
 import ../rules/scene { Move, Scene }
 import ../search/forecast { Forecast }
 import ./brush { Pen, side_color }
 import ./creatures
-import ./hints
 import ./layout { point_of }
+import ./overlays
 import ./poses { Motion, Pose }
 import ./targets
 import ./tracks
@@ -33,13 +33,13 @@ const small_field = 700
 
 pub fn draw(pen: Pen, tableau: Tableau, seconds: F64, pixels_wide: Int) {
   has_arrows = pixels_wide < small_field
-  if tableau.latest is some(move) { hints.draw_hollow(pen, move, 0.5) }
-  if tableau.next is some(next) { hints.draw_hollow(pen, next.move, 1.0) }
-  hints.draw_way(pen, tableau.way, seconds)
+  if tableau.latest is some(move) { overlays.draw_hollow(pen, move, 0.5) }
+  if tableau.next is some(next) { overlays.draw_hollow(pen, next.move, 1.0) }
+  overlays.draw_way(pen, tableau.way, seconds)
   readings = if tableau.next is some(next) { [next] } else { tableau.offers }
   tracks.draw_all(pen, tableau.scene, readings.flat_map(reading => reading.move.prints), has_arrows)
   for reading in readings {
-    hints.draw_reading(pen, reading.move, tableau.preview == reading, has_arrows)
+    overlays.draw_reading(pen, reading.move, tableau.preview == reading, has_arrows)
   }
 
   if tableau.motion is some(motion) { draw_fresh_marks(pen, motion, has_arrows) }
@@ -50,7 +50,7 @@ pub fn draw(pen: Pen, tableau: Tableau, seconds: F64, pixels_wide: Int) {
     }
 
     if tableau.ready.has(animal) or tableau.picked == animal {
-      hints.draw_ring(pen, animal, point_of(place.spot), tableau.picked == animal, seconds)
+      overlays.draw_ring(pen, animal, point_of(place.spot), tableau.picked == animal, seconds)
     }
   }
 
@@ -61,7 +61,7 @@ pub fn draw(pen: Pen, tableau: Tableau, seconds: F64, pixels_wide: Int) {
 fn draw_markers(pen: Pen, tableau: Tableau) {
   moves = tableau.offers.map(offer => offer.move)
   for i, offer in tableau.offers {
-    hints.draw_marker(
+    overlays.draw_marker(
       pen,
       offer,
       targets.marker_labels[i],
@@ -72,7 +72,7 @@ fn draw_markers(pen: Pen, tableau: Tableau) {
 
   preview = tableau.preview else tableau.next else return
   for setback in preview.setbacks {
-    hints.draw_setback(pen, setback, point_of(tableau.scene.place(setback.animal).spot))
+    overlays.draw_setback(pen, setback, point_of(tableau.scene.place(setback.animal).spot))
   }
 }
 

@@ -48,7 +48,7 @@ task fetch_the_night {
 }
 
 pub fn show(telling: Telling) {
-  // The true story would give a player an unfair hint.
+  // The true story would give a player an unfair advantage.
   if @reckoning is none { return }
   story = match telling {
     :ours => game.duel?.story() else return

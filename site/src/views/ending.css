@@ -50,17 +50,6 @@
   padding-inline: 0;
 }
 
-.controls {
-  display: flex;
-  align-items: center;
-  gap: 0.7rem;
-}
-
-input {
-  flex: 1;
-  min-width: 0;
-}
-
 /* It's the field that this has to fit, which the panel may leave much smaller than the window. */
 @container (max-width: 32rem) {
   .ending {

@@ -1,13 +1,10 @@
-// The end of a match, and the replays that follow it.
-import icons { Icon }
+// The card that ends a match.
 import ../rules/duel { Duel }
 import ../rules/reckoning { Reckoning }
 import ../state/game
 import ../state/presses
-import ../state/replaying { Showing }
 import ./guarded_button { GuardedButton }
 import ./portrait { Portrait }
-import ./story_lines { StoryLines }
 import ./words
 
 pub view Ending(duel: Duel, reckoning: Reckoning, is_covered: Bool) {
@@ -46,42 +43,4 @@ pub view Ending(duel: Duel, reckoning: Reckoning, is_covered: Bool) {
       <GuardedButton command={:fresh_snow}>"Fresh snow"</GuardedButton>
     </div>
   </section>
-}
-
-pub view ReplayControls(showing: Showing) {
-  <div class="controls">
-    <button
-      class="icon"
-      autofocus
-      aria-label={if replaying.play.running { "Pause" } else { "Play" }}
-      on.click={
-        if replaying.play.running { replaying.pause_at(showing.played) } else { replaying.play() }
-      }
-    >
-      <Icon name={if replaying.play.running { icons.pause } else { icons.play }}/>
-    </button>
-    <input
-      type="range"
-      aria-label="Moves played"
-      min="0"
-      max={showing.story.moves.size}
-      value={showing.played}
-      on.input={replaying.pause_at(value)}
-    />
-    <button on.click={replaying.close()}>"Done"</button>
-  </div>
-}
-
-// This is about how many pixels each line of a story takes.
-const line_height = 25
-
-pub view ReplayLines(showing: Showing) {
-  task follow_the_story {
-    restart on showing.played
-
-    Window.scroll("details", 0, max(0, showing.played - 3) * line_height)
-  }
-
-  <h2>{showing.telling.title}</h2>
-  <StoryLines moves={showing.story.moves} told={showing.played}/>
 }

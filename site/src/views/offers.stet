@@ -62,8 +62,8 @@ view Offer(offer: Forecast, label: Str) {
     if picking.hinted == offer.move {
       <small id="hinted" class="hinted">"The Elder would choose this."</small>
     }
-    for hindered in offer.setbacks key hindered.animal {
-      <small class="setback {hindered.animal.side.name}">{words.setback(hindered)}</small>
+    for setback in offer.setbacks key setback.animal {
+      <small class="setback {setback.animal.side.name}">{words.setback(setback)}</small>
     }
   </GuardedButton>
 }

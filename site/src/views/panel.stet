@@ -4,10 +4,10 @@ import ../rules/duel { Duel }
 import ../state/game
 import ../state/picking
 import ../state/replaying
-import ./ending { ReplayControls, ReplayLines }
 import ./looking_back { LookingBack }
 import ./offers { Offers }
 import ./primer { Primer }
+import ./replay { ReplayControls, ReplayLines }
 import ./roster { Roster }
 import ./second_thoughts { SecondThoughts }
 import ./status { Status }

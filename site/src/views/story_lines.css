@@ -38,7 +38,7 @@ button[aria-current="true"] {
   }
 }
 
-.hindrance,
+.setback,
 .true-undo {
   color: var(--side);
   font-family: var(--font-sans);

@@ -32,9 +32,9 @@ view Line(undo: Forecast, at: Int) {
     }
   >
     <span class="sentence">{words.sentence(undo.move)}</span>
-    for hindered in undo.setbacks key hindered.animal {
+    for setback in undo.setbacks key setback.animal {
       " "
-      <small class="hindrance {hindered.animal.side.name}">{words.setback(hindered)}</small>
+      <small class="setback {setback.animal.side.name}">{words.setback(setback)}</small>
     }
     if replaying.reckoning?.true_undos.has(undo.move) == true {
       " "

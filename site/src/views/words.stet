@@ -65,9 +65,9 @@ pub fn outlook(offer: Forecast) -> Text {
   if way.is_empty() { "home" } else { "{way.size} to go" }
 }
 
-pub fn setback(hindered: Setback) -> Text {
-  name = hindered.animal.title
-  if hindered.delay is some(delay) { "Delays {name} by {delay}." } else { "Cuts off {name}." }
+pub fn setback(suffered: Setback) -> Text {
+  name = suffered.animal.title
+  if suffered.delay is some(delay) { "Delays {name} by {delay}." } else { "Cuts off {name}." }
 }
 
 // A move as a line of the story.

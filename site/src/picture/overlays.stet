@@ -1,4 +1,4 @@
-// Draws the possible pasts: the undos on offer, and the ways home that they lead to.
+// What's drawn on the snow to explain it: rings, markers, ways home, setbacks and undos' outlines.
 import browser
 import ../rules/animals { Animal }
 import ../rules/scene { Move }
