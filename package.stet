@@ -18,6 +18,10 @@ limits site
   // write them.
   only site/src/state/game, site/src/state/sounds may use Storage
 
+  // These steps don't ask whether a person is looking back, or an undo is still being shown.
+  only site/src/state/person may use site/src/state/game.undo_by_hand, site/src/state/game.accept_hint
+  only site/src/state/computer may use site/src/state/game.accept_reply
+
   // The fields keep their tracks when the opponent changes, since what makes them can't use it.
   only site/src/search/, site/src/state/, site/src/views/ may use site/src/search/opponent.stet
 

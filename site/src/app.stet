@@ -3,6 +3,7 @@ import icons { Icon }
 import ./state/contest { Contest }
 import ./state/game
 import ./state/keys
+import ./state/looking
 import ./state/presses
 import ./state/replaying
 import ./state/sounds
@@ -17,7 +18,7 @@ claim never uses Contest.resume except [game.open]
 
 // Wherever a button drops undos back to an earlier scene, it first asks whether its press was
 // meant.
-claim before game.play_from_here() { presses.is_meant returned true }
+claim before game.play_from(_) { presses.is_meant returned true }
 
 view Page() {
   var is_setting_up = false
@@ -37,7 +38,7 @@ view Page() {
       if game.duel is some(duel)
           and replaying.reckoning is some(reckoning)
           and replaying.showing is none
-          and game.looking_at is none {
+          and looking.at is none {
         <Ending duel={duel} reckoning={reckoning} is_covered={@is_helping or @is_setting_up}/>
       }
     </div>

@@ -2,9 +2,10 @@
 import worker
 import ../search/opponent
 import ./game
+import ./person
 import ./picking
 
-pub live can_ask = not game.choices.is_empty()
+pub live can_ask = not person.choices.is_empty()
 
 pub action ask() {
   skip if running
@@ -16,7 +17,7 @@ pub action ask() {
   side = game.duel?.turn else return
   found = await worker.run(() => opponent.hint(scene, side)) else opponent.hint(scene, side)
   hint = found else panic("the side whose turn it is has an undo")
-  if game.accept_hint(hint) { picking.show_hint(hint.move) }
+  if person.accept_hint(hint) { picking.show_hint(hint.move) }
 }
 
 task drop_a_late_hint {

@@ -4,6 +4,8 @@ import ../picture/targets { marker_labels }
 import ../rules/animals { Species }
 import ./game
 import ./hinting
+import ./looking
+import ./person
 import ./picking
 
 pub type Shortcut =
@@ -32,7 +34,7 @@ pub const looking_commands: List<Command<Shortcut>> = [
 ]
 
 // The first command that wants a key gets it.
-live commands = if game.looking_at is none {
+live commands = if looking.at is none {
   standing_commands + @marker_commands
 } else {
   looking_commands + standing_commands
@@ -54,14 +56,14 @@ pub fn hear(event: KeyEvent) {
     :let_go => picking.pick(none)
     :take_back => game.take_back()
     :hint => hinting.ask()
-    :earlier => game.step_to_earlier()
-    :later => game.step_to_later()
-    :back_to_now => game.stop_looking()
+    :earlier => looking.step_to_earlier()
+    :later => looking.step_to_later()
+    :back_to_now => looking.stop()
   }
 }
 
 fn pick_next(species: Species) {
-  ready = game.choices.map(move => move.animal).filter(animal => animal.species == species)
+  ready = person.choices.map(move => move.animal).filter(animal => animal.species == species)
   after_picked = if picking.picked is some(animal) { Int(animal) + 1 } else { 0 }
   picking.pick(ready.first_where(animal => Int(animal) >= after_picked) else ready.first())
 }

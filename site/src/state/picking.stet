@@ -6,6 +6,8 @@ import ../rules/scene { Move }
 import ../search/forecast { Forecast, forecasts }
 import ../search/ways
 import ./game
+import ./looking
+import ./person
 import ./presses
 
 // Any animal can be picked, to see its way home, but only one that can move has offers.
@@ -16,10 +18,10 @@ pub var pointed: Target? = none
 pub var hinted: Move? = none
 
 // Once the match is over, there are only ways home to see in the scenes before its end.
-live can_pick = not game.is_over or game.looking_at is not none
+live can_pick = not game.is_over or looking.at is not none
 
 // A picked animal takes the story's place in the panel, and a finished match has to show its story.
-tested claim if game.is_over and game.looking_at is none { @picked is none }
+tested claim if game.is_over and looking.at is none { @picked is none }
 
 pub live offers = list_offers()
 
@@ -33,7 +35,7 @@ pub live shown_way = find_shown_way()
 // their prints.
 fn list_offers() -> List<Forecast> {
   duel = game.duel else return []
-  moves = game.choices.filter(move => move.animal == @picked)
+  moves = person.choices.filter(move => move.animal == @picked)
   forecasts(duel.scene, moves).sorted_by(offer => {
     (offer.way is none, offer.move.prints.size, offer.move.from, layout.eastness(offer.move.prints))
   })
@@ -41,7 +43,7 @@ fn list_offers() -> List<Forecast> {
 
 fn find_shown_way() -> List<Move> {
   if @preview is some(offer) { return [offer.move] + (offer.way else []) }
-  scene = game.shown_scene else return []
+  scene = looking.shown_scene else return []
   animal = if @pointed is some(:animal(hovered)) { hovered } else { @picked else return [] }
   ways.way_home(scene, animal) else []
 }
@@ -68,13 +70,13 @@ pub fn hover(pointer: PointerEvent, target: Target?) {
 
 pub fn target_at(at: Point) -> Target? {
   if not @can_pick { return none }
-  targets.target_at(at, try game.shown_scene, @offers.map(offer => offer.move))
+  targets.target_at(at, try looking.shown_scene, @offers.map(offer => offer.move))
 }
 
 // With nothing hovering, a first tap on a marker shows the undo and a second makes it.
 pub fn press(target: Target?) {
   match target {
-    some(:undo(move)) => if @preview?.move == move { game.undo(move) } else { @pointed = target }
+    some(:undo(move)) => if @preview?.move == move { person.undo(move) } else { @pointed = target }
     some(:animal(animal)) => pick(animal)
     none => pick(none)
   }
@@ -82,7 +84,7 @@ pub fn press(target: Target?) {
 
 // An animal stays picked from one past scene to the next, to show what became of its way.
 task forget_when_the_scene_is_left {
-  restart on game.duel, game.looking_at is none, @can_pick
+  restart on game.duel, looking.at is none, @can_pick
 
   pick(none)
 }

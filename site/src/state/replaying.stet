@@ -6,6 +6,7 @@ import ../rules/reckoning { Reckoning, reckon }
 import ../rules/scene { Scene }
 import ../rules/story { Story, replay }
 import ./game
+import ./looking
 import ./timing
 
 pub table Telling | title: Str {
@@ -90,7 +91,7 @@ pub fn close() {
 }
 
 task close_when_the_match_changes {
-  restart on game.duel, game.looking_at
+  restart on game.duel, looking.at
 
   close()
 }

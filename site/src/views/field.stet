@@ -7,13 +7,16 @@ import ../picture/scenery
 import ../picture/targets { Target }
 import ../picture/weather
 import ../state/game
+import ../state/looking
+import ../state/person
 import ../state/picking
 import ../state/presses
 import ../state/replaying
+import ../state/rewinding
 import ../state/timing
 
 live darkness = if game.duel is some(duel) {
-  weather.darkness(replaying.scene else game.shown_scene else duel.scene, duel.opening)
+  weather.darkness(replaying.scene else looking.shown_scene else duel.scene, duel.opening)
 } else {
   0.0
 }
@@ -59,7 +62,7 @@ fn end_press(event: PointerEvent) {
 
 fn tableau() -> Tableau? {
   if replaying.scene is some(scene) { return Tableau { scene, motion: replaying.motion } }
-  if game.looked_at is some(past) {
+  if looking.past is some(past) {
     return Tableau {
       scene: past.scene,
       next: past.forecast,
@@ -71,9 +74,9 @@ fn tableau() -> Tableau? {
   duel = try game.duel
   Tableau {
     scene: duel.scene,
-    motion: game.rewinding,
+    motion: rewinding.motion,
     latest: duel.undone.first(),
-    ready: game.choices.map(move => move.animal),
+    ready: person.choices.map(move => move.animal),
     picked: picking.picked,
     offers: picking.offers,
     preview: picking.preview,
@@ -116,5 +119,5 @@ fn keep_snowing(canvas: HTMLCanvasElement) {
 // Time drifts backward during a match, rushes back during an undo, and runs forward in a replay.
 fn pace_of_time() -> F64 {
   if replaying.showing is not none { return 2.0 }
-  if game.rewinding is none { -0.5 } else { -6.0 }
+  if rewinding.motion is none { -0.5 } else { -6.0 }
 }

@@ -1,6 +1,8 @@
 // A button that ignores stray presses. To add one, give it a case of Command.
 import ../rules/scene { Move }
 import ../state/game { Setup }
+import ../state/looking
+import ../state/person
 import ../state/presses { Control }
 import ../state/replaying { Telling }
 
@@ -45,8 +47,8 @@ fn carry_out(command: Command) {
     :take_back => game.take_back()
     :rematch => game.start(game.setup)
     :fresh_snow => game.start(Setup { ..game.setup, field: game.random_field() })
-    :play_from_here => game.play_from_here()
-    :undo(move) => game.undo(move)
+    :play_from_here => looking.play_from_here()
+    :undo(move) => person.undo(move)
 
     // The click goes on to submit its form.
     :begin_match => {}

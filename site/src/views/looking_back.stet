@@ -1,16 +1,16 @@
 // The undo that's being looked back at, and the ways to go on from it.
 import icons { Icon }
 import ../rules/scene { Move }
-import ../state/game
+import ../state/looking
 import ./guarded_button { GuardedButton }
 import ./scrolling
 import ./words
 
 pub view LookingBack(undo: Move) {
   task follow_the_line {
-    restart on game.looking_at
+    restart on looking.at
 
-    scrolling.show_with_the_snow("line-{game.looking_at else return}")
+    scrolling.show_with_the_snow("line-{looking.at else return}")
   }
 
   <section class="looking-back {undo.animal.side.name}" aria-label="Looking back">
@@ -18,14 +18,14 @@ pub view LookingBack(undo: Move) {
       <b>{undo.animal.title}</b> " " <span class="route">{words.route(undo)}</span>
     </p>
     <div class="controls">
-      <button class="icon" aria-label="The undo before" on.click={game.step_to_earlier()}>
+      <button class="icon" aria-label="The undo before" on.click={looking.step_to_earlier()}>
         <Icon name={icons.chevron_left}/>
       </button>
-      <button class="icon" aria-label="The undo after" on.click={game.step_to_later()}>
+      <button class="icon" aria-label="The undo after" on.click={looking.step_to_later()}>
         <Icon name={icons.chevron_right}/>
       </button>
-      <button on.click={game.stop_looking()}>"Back to now"</button>
-      if game.can_play_from_here {
+      <button on.click={looking.stop()}>"Back to now"</button>
+      if looking.can_play_from_here {
         <GuardedButton command={:play_from_here}>"Play from here"</GuardedButton>
       }
     </div>

@@ -2,6 +2,7 @@
 import ../rules/animals { Animal, Side }
 import ../rules/scene { Scene }
 import ../state/game
+import ../state/person
 import ../state/picking
 import ./portrait { Portrait }
 import ./words
@@ -31,7 +32,7 @@ view AnimalButton(animal: Animal, scene: Scene) {
     class="plain"
     class.home={scene.is_home(animal)}
     class.caught={scene.place(animal).is_caught}
-    class.ready={game.choices.any(move => move.animal == animal)}
+    class.ready={person.choices.any(move => move.animal == animal)}
     aria-label={words.full_name(animal)}
     aria-describedby="standing-{animal.name}"
     aria-pressed={picking.picked == animal}

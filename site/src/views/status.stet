@@ -1,10 +1,13 @@
 // One line that says whose turn it is, or how the match ended.
 import ../rules/duel { Duel }
 import ../rules/reckoning { Outcome }
+import ../state/computer
 import ../state/game
 import ../state/hinting
+import ../state/looking
 import ../state/picking
 import ../state/replaying
+import ../state/rewinding
 
 // A press on an undo begins by previewing it. If that changed this line's height, the list would
 // move from under the press, so there's always room for the words both with a preview and without.
@@ -22,8 +25,8 @@ fn headline(duel: Duel, has_preview: Bool) -> Text {
     return "{showing.played} of {showing.story.moves.size} moves played."
   }
 
-  if game.looking_at is some(at) { return "Undo {duel.undone.size - at} of {duel.undone.size}" }
-  if game.rewinding?.move is some(move) {
+  if looking.at is some(at) { return "Undo {duel.undone.size - at} of {duel.undone.size}" }
+  if rewinding.motion?.move is some(move) {
     victim = move.victim else return "{move.animal.title} walks back…"
     return "{move.animal.title} undoes a pounce. {victim.title} is back!"
   }
@@ -35,7 +38,7 @@ fn headline(duel: Duel, has_preview: Bool) -> Text {
     return "{duel.turn.rival().title} has no undo. {whose_turn(duel)}"
   }
 
-  if game.is_computers_turn {
+  if computer.has_the_turn {
     whose_turn(duel)
   } else {
     "{whose_turn(duel)} {next_step(has_preview)}"
@@ -43,7 +46,7 @@ fn headline(duel: Duel, has_preview: Bool) -> Text {
 }
 
 fn whose_turn(duel: Duel) -> Text {
-  if game.is_computers_turn { return "Silver is reading the tracks…" }
+  if computer.has_the_turn { return "Silver is reading the tracks…" }
   if game.setup.rival is none { "{duel.turn.title}'s turn." } else { "Your turn." }
 }
 

@@ -1,7 +1,7 @@
 // A story's moves, in the order that they happened.
 import ../rules/scene { Move }
 import ../search/forecast { Forecast }
-import ../state/game
+import ../state/looking
 import ../state/presses
 import ../state/replaying
 import ./scrolling
@@ -11,7 +11,7 @@ pub view StorySoFar() {
   <h2>"The story so far"</h2>
   <p>"Each undo adds a line to its beginning. Press one to look back."</p>
   <ol class="story">
-    for at, past in game.retraced key game.retraced.size - at {
+    for at, past in looking.retraced key looking.retraced.size - at {
       <li class={past.forecast.move.animal.side.name}>
         <Line undo={past.forecast} at={at}/>
       </li>
@@ -24,10 +24,10 @@ view Line(undo: Forecast, at: Int) {
   <button
     id="line-{at}"
     class="plain"
-    aria-current={game.looking_at == at}
+    aria-current={looking.at == at}
     on.click={
       presses.note(:line_pressed)
-      game.look_at(at)
+      looking.go_to(at)
       scrolling.show_with_the_snow("line-{at}")
     }
   >
