@@ -16,7 +16,8 @@ limits site
 
   // Saved undos aren't compared with the computer's choices, so code that can see a history mustn't
   // write them.
-  only site/src/state/game, site/src/state/sounds may use Storage
+  only site/src/state/saving, site/src/state/sounds may use Storage
+  only site/src/state/game may use site/src/state/saving.stet
 
   // These steps don't ask whether a person is looking back, or an undo is still being shown.
   only site/src/state/person may use site/src/state/game.undo_by_hand, site/src/state/game.accept_hint

@@ -110,6 +110,15 @@ pub fn Contest.accept_hint(edit self, hint: Hint) -> Bool {
   true
 }
 
+// The tab that showed this hint has accepted it already.
+pub fn Contest.count_another_tabs_hint(edit self) {
+  claim @duel == old @duel
+  claim @assists.is_hinted
+    and @assists.hints == old @assists.hints + Int(not old @assists.is_hinted)
+
+  @assists = @assists.with_hint()
+}
+
 pub fn Contest.is_by_hand(self, move: Move) -> Bool {
   @rival is none or move.animal.side == :russet
 }

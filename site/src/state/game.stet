@@ -1,24 +1,14 @@
-// The match that's being played.
-import json { Json }
-import storage
+// The match that's being played. Only this file can change it, and it saves each change.
 import worker
 import ../night/snowfield { FieldNumber }
 import ../rules/duel { Duel }
 import ../rules/scene { Move }
-import ../search/opponent { Hint, Reply, Skill }
+import ../search/opponent { Hint, Reply }
 import ./contest { Assists, Contest }
 import ./rewinding
+import ./saving { Setup }
 
-// The rival plays Silver. With none, two people share the screen.
-pub data Setup { field: FieldNumber = 1, rival: Skill? = :tracker }
-Setup is Json
-
-// A saved match is restored by making its undos again, so it's held to the same rules.
-data SavedMatch { setup: Setup = Setup {}, undone: List<Move> = [], assists: Assists = Assists {} }
-SavedMatch is Json
-
-// A browser has one match, and each tab takes up what another saves.
-live saved = storage.slot("match", SavedMatch {}, on.outside_change: open())
+live saved = saving.shared_match(on.outside_change: follow_another_tab())
 
 pub var setup = Setup {}
 
@@ -34,24 +24,28 @@ pub live at_rest: Contest? = if rewinding.motion is none { @contest } else { non
 // The last undo has been made and shown. The result is replaying.stet's to give.
 pub live is_over = @at_rest?.duel.finish() is not none
 
-task resume { open() }
+task open_with_the_page { open() }
 
 pub fn start(chosen: Setup) {
-  @saved.set(SavedMatch { setup: chosen })
+  @saved.start(chosen)
   open()
 }
 
+// Another tab's hint only adds to the count, so it interrupts nothing here.
+fn follow_another_tab() {
+  kept = copy @saved.value
+  if edit @contest is some(contest) and kept.only_adds_a_hint(@setup, contest) {
+    contest.count_another_tabs_hint()
+  } else {
+    open()
+  }
+}
+
+// Drops whatever is going on, and takes up the saved match.
 action open() {
   restart if running
 
   kept = copy @saved.value
-
-  // A hint in another tab only adds to the count, so it interrupts nothing here.
-  if @contest is some(played) and kept == saved_as(played.duel, played.assists.with_hint()) {
-    @contest = Contest.resume(played.duel.opening, kept.setup.rival, kept.undone, kept.assists)
-    return
-  }
-
   @setup = kept.setup
   @contest = none
   rewinding.stop()
@@ -99,17 +93,6 @@ fn show_and_save(move: Move) {
   save()
 }
 
-fn saved_as(played: Duel, assists: Assists) -> SavedMatch {
-  SavedMatch { setup: @setup, undone: played.undone, assists }
-}
-
-fn save() {
-  played = @contest else return
-  latest = saved_as(played.duel, played.assists)
-
-  // A tab that was frozen may not have heard of a newer match, which mustn't be lost.
-  known = copy @saved.value
-  @saved.change(it => if it == known { it = copy latest })
-}
+fn save() { @saved.save(@setup, @contest else return) }
 
 pub fn random_field() -> FieldNumber { 1 + Random.below(snowfield.field_count) }

@@ -1,10 +1,11 @@
 // A button that ignores stray presses. To add one, give it a case of Command.
 import ../rules/scene { Move }
-import ../state/game { Setup }
+import ../state/game
 import ../state/looking
 import ../state/person
 import ../state/presses { Control }
 import ../state/replaying { Telling }
+import ../state/saving { Setup }
 
 // These are cases, and not handlers, so that app.stet's claim can follow a press to what it does.
 pub type Command =

@@ -1,6 +1,7 @@
 import widgets/dialog
-import ../state/game { Setup }
+import ../state/game
 import ../state/presses
+import ../state/saving { Setup }
 import ../search/opponent { Skill }
 import ../night/snowfield { FieldNumber }
 import ./guarded_button { GuardedButton }
