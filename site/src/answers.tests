@@ -3,7 +3,7 @@ import ./night/snowfield
 import ./rules/duel { Duel }
 import ./search/opponent { Skill }
 import ./views/words
-import ./visitor { play }
+import ./tests/helpers/matches { play }
 
 // Makes the rival's undo, and says what it was.
 fn answer(edit played: Duel, skill: Skill) -> Text {

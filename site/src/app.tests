@@ -1,6 +1,7 @@
 // On the first field, Ember stands at (0, 1), at the end of a straight trail from the west.
 import test_tabs { css, wait }
-import ./visitor { click_at, hover_at, ink_at, open_game, settle, status, story, tap_at, undo }
+import ./tests/helpers/snow { click_at, hover_at, ink_at, tap_at }
+import ./tests/helpers/visitor { open_game, settle, status, story, undo }
 
 with test_tabs
 

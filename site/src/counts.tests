@@ -9,7 +9,9 @@ import ./rules/scene { Move, Scene }
 import ./search/forecast { Forecast, Retraced, Setback, forecasts, retrace }
 import ./search/ways { way_home }
 import ./views/words
-import ./visitor { begin_match, find_undo, ink_at, open_game, play, settle, undo }
+import ./tests/helpers/matches { find_undo, play }
+import ./tests/helpers/snow { ink_at }
+import ./tests/helpers/visitor { begin_match, open_game, settle, undo }
 
 // All that an undo's button says after its route.
 fn promises(played: Duel, move: Move) -> List<Text> {

@@ -2,7 +2,8 @@
 import test_tabs { css, wait }
 import ./night/snowfield
 import ./rules/grid { Heading, Print }
-import ./visitor { begin_match, hover_at, ink_at, open_game, pixel_of, settle, undo }
+import ./tests/helpers/snow { board, hover_at, ink_at, pixel_of }
+import ./tests/helpers/visitor { begin_match, open_game, settle, undo }
 
 with test_tabs
 
@@ -44,7 +45,7 @@ test "pointing at an undo tags the rival that it would delay" {
   for (column, is_tagged) in [(2.0, false), (1.0, true)] {
     hover_at(tab, column, -1.0)
     settle()
-    color = tab.color_at(visitor.board(), x, y)
+    color = tab.color_at(board(), x, y)
     expect ((color.r, color.g, color.b) == (27, 37, 66)) == is_tagged
   }
 }

@@ -1,10 +1,10 @@
 // The ending's buttons ignore a press that may have been meant for whatever was there before.
 import test_tabs { BrowserTab, becomes_true, css, wait }
-import ./finished { Example }
-import ./visitor {
-  Pointer, calm, expect_ignored, lift, middle_of, open_for, press_at, put_down, saved_text, settle,
-  snapshot, take_in,
+import ./tests/helpers/examples { Example }
+import ./tests/helpers/pressing {
+  Pointer, expect_ignored, lift, middle_of, press_at, put_down, snapshot,
 }
+import ./tests/helpers/visitor { calm, open_for, saved_text, settle, take_in }
 
 with test_tabs
 

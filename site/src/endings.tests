@@ -5,10 +5,12 @@ import ./rules/duel { Duel }
 import ./rules/reckoning { Outcome, reckon }
 import ./state/contest { Assists }
 import ./views/words
-import ./finished { Example }
-import ./visitor {
-  open_for, play_out, Ink, begin_match, calm, ink_at, open_game, random_match, resume, saved_text,
-  settle, status, story, take_in, undo,
+import ./tests/helpers/examples { Example }
+import ./tests/helpers/matches { random_match }
+import ./tests/helpers/snow { Ink, ink_at }
+import ./tests/helpers/visitor {
+  begin_match, calm, open_for, open_game, play_out, resume, saved_text, settle, status, story,
+  take_in, undo,
 }
 
 with test_tabs

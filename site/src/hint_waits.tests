@@ -1,9 +1,8 @@
 // Presses on undos that come as the undos change. In a test, a hint takes 10 ms.
 import test_tabs { BrowserTab, css, wait }
-import ./visitor {
-  Pointer, begin_match, board, calm, expect_ignored, hover_at, lift, middle_of, open_for, pixel_of,
-  press_at, put_down, settle, story, take_in,
-}
+import ./tests/helpers/pressing { Pointer, expect_ignored, lift, middle_of, press_at, put_down }
+import ./tests/helpers/snow { board, hover_at, pixel_of }
+import ./tests/helpers/visitor { begin_match, calm, open_for, settle, story, take_in }
 
 with test_tabs
 

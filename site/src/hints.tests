@@ -2,9 +2,10 @@
 import test_tabs { BrowserTab, css, wait }
 import ./rules/animals { Animal }
 import ./state/contest { Assists }
-import ./visitor {
-  begin_match, calm, has_story_of, match_of, open_game, resume, saved_text, settle, standing,
-  status, story, take_in, undo,
+import ./tests/helpers/matches { match_of }
+import ./tests/helpers/visitor {
+  begin_match, calm, has_story_of, open_game, resume, saved_text, settle, standing, status, story,
+  take_in, undo,
 }
 
 with test_tabs

@@ -2,9 +2,10 @@
 import test_tabs { BrowserTab, becomes_true, css, wait }
 import ./rules/animals { Animal }
 import ./rules/duel { Duel }
-import ./visitor {
-  Pointer, calm, has_story_of, lift, match_of, middle_of, open_for, play_out, press_at, put_down,
-  saved_text, settle, standing, status, story, take_in,
+import ./tests/helpers/matches { match_of }
+import ./tests/helpers/pressing { Pointer, lift, middle_of, press_at, put_down }
+import ./tests/helpers/visitor {
+  calm, has_story_of, open_for, play_out, saved_text, settle, standing, status, story, take_in,
 }
 
 with test_tabs

@@ -2,9 +2,10 @@
 import test_tabs { BrowserTab, css, wait }
 import ./rules/animals { Animal }
 import ./rules/duel { Duel }
-import ./visitor {
-  board, calm, has_story_of, ink_at, match_of, open_game, picture, pixel_of, resume, settle,
-  standing, status, story, take_in,
+import ./tests/helpers/matches { match_of }
+import ./tests/helpers/snow { Ink, board, ink_at, picture, pixel_of }
+import ./tests/helpers/visitor {
+  calm, has_story_of, open_game, resume, settle, standing, status, story, take_in,
 }
 
 with test_tabs
@@ -32,7 +33,7 @@ test "on snowfield 45, each line says whom its undo delayed or cut off" {
 }
 
 // Whether this point of the board is half covered, in just this color.
-fn is_faint(tab: BrowserTab, column: F64, row: F64, ink: visitor.Ink) -> Bool {
+fn is_faint(tab: BrowserTab, column: F64, row: F64, ink: Ink) -> Bool {
   (x, y) = pixel_of(tab, column, row)
   ink_at(tab, column, row) == ink and 100 < tab.color_at(board(), x, y).a < 150
 }

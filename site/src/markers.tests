@@ -1,6 +1,6 @@
 // Choosing among many undos. On snowfield 51, Conker opens with twenty.
 import test_tabs { BrowserTab, css }
-import ./visitor { begin_match, open_game, story }
+import ./tests/helpers/visitor { begin_match, open_game, story }
 
 with test_tabs
 

@@ -1,6 +1,6 @@
 // Starting, interrupting and resuming a match.
 import test_tabs { css, wait }
-import ./visitor { begin_match, open_for, open_game, settle, status, story, undo }
+import ./tests/helpers/visitor { begin_match, open_for, open_game, settle, status, story, undo }
 
 with test_tabs
 

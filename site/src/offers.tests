@@ -9,7 +9,8 @@ import ./rules/duel { Duel }
 import ./rules/scene { Move }
 import ./search/forecast { Forecast, forecasts }
 import ./views/words
-import ./visitor { random_match, resume }
+import ./tests/helpers/matches { random_match }
+import ./tests/helpers/visitor { resume }
 
 fn choices_of(played: Duel, animal: Animal) -> List<Move> {
   played.choices().filter(move => move.animal == animal)

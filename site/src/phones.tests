@@ -1,10 +1,9 @@
 // Second thoughts on a small screen.
 import test_tabs { BrowserTab, css, wait }
 import ./rules/animals { Animal }
-import ./visitor {
-  board, calm, match_of, open_game, pixel_of, random_match, saved_text, settle, status, story,
-  take_in, tap_at,
-}
+import ./tests/helpers/matches { match_of, random_match }
+import ./tests/helpers/snow { board, pixel_of, tap_at }
+import ./tests/helpers/visitor { calm, open_game, saved_text, settle, status, story, take_in }
 
 with test_tabs
 

@@ -6,7 +6,8 @@ import ./rules/duel { Duel }
 import ./rules/scene { Move }
 import ./search/opponent { Skill }
 import ./views/words
-import ./visitor { begin_match, open_game, random_match, resume, story }
+import ./tests/helpers/matches { random_match }
+import ./tests/helpers/visitor { begin_match, open_game, resume, story }
 
 with test_tabs
 

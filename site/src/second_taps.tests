@@ -1,9 +1,9 @@
 // A first press can bring a button that drops undos under the finger, in time for a second.
 import test_tabs { BrowserTab, css, wait }
-import ./finished { Example }
-import ./visitor {
-  Pointer, calm, expect_ignored, has_story_of, lift, middle_of, open_for, press_at, put_down,
-  saved_text, settle, status, story, take_in,
+import ./tests/helpers/examples { Example }
+import ./tests/helpers/pressing { Pointer, expect_ignored, lift, middle_of, press_at, put_down }
+import ./tests/helpers/visitor {
+  calm, has_story_of, open_for, saved_text, settle, status, story, take_in,
 }
 
 with test_tabs

@@ -5,8 +5,9 @@ import ./night/snowfield
 import ./rules/duel { Duel }
 import ./search/opponent
 import ./views/words
-import ./visitor {
-  begin_match, calm, open_game, random_match, resume, saved_text, settle, status, story, undo,
+import ./tests/helpers/matches { random_match }
+import ./tests/helpers/visitor {
+  begin_match, calm, open_game, resume, saved_text, settle, status, story, undo,
 }
 
 with test_tabs

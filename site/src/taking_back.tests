@@ -2,9 +2,11 @@
 import test_tabs { becomes_true, css, wait }
 import ./rules/animals { Animal }
 import ./state/contest { Assists }
-import ./visitor {
-  begin_match, calm, has_story_of, match_of, open_game, picture, resume, saved_text, settle,
-  standing, status, story, undo,
+import ./tests/helpers/matches { match_of }
+import ./tests/helpers/snow { picture }
+import ./tests/helpers/visitor {
+  begin_match, calm, has_story_of, open_game, resume, saved_text, settle, standing, status, story,
+  undo,
 }
 
 with test_tabs

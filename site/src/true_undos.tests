@@ -1,8 +1,11 @@
 // How the page shows true undos, and a match that they settle. In a test, a worker takes 10 ms.
 import test_tabs { BrowserTab, css, wait }
-import ./finished { Example }
 import ./rules/animals { Animal }
-import ./visitor { calm, match_of, open_game, resume, saved_text, settle, status, take_in, undo }
+import ./tests/helpers/examples { Example }
+import ./tests/helpers/matches { match_of }
+import ./tests/helpers/visitor {
+  calm, open_game, resume, saved_text, settle, status, take_in, undo,
+}
 
 with test_tabs
 
