@@ -4,7 +4,7 @@ import ./tests/helpers/examples { Example }
 import ./tests/helpers/pressing {
   Pointer, expect_ignored, lift, middle_of, press_at, put_down, snapshot,
 }
-import ./tests/helpers/visitor { calm, open_for, saved_text, settle, take_in }
+import ./tests/helpers/visitor { calm, open_for, save_elsewhere, settle, take_in }
 
 with test_tabs
 
@@ -14,16 +14,9 @@ fn await_the_ending(tab: BrowserTab) {
   expect becomes_true(5s, () => tab.count(css(".ending")) == 1)
 }
 
-fn store_the_match(tab: BrowserTab, is_finished: Bool) {
-  var played = Example.cub_wins.played()
-  if not is_finished { played.take_back() }
-  tab.store(:local, "match", saved_text(played, :cub, field: 178))
-}
-
 fn open_at_the_ending(pointer: Pointer) -> BrowserTab {
-  tab = open_for(pointer)
+  tab = open_for(pointer, saved: Example.cub_wins.played().saved_text())
   calm(tab)
-  store_the_match(tab, is_finished: true)
   await_the_ending(tab)
   take_in()
   tab
@@ -35,15 +28,16 @@ fn buttons(tab: BrowserTab) -> List<(F64, F64)> {
 
 // Takes the ending out of sight, and returns just as it has come back.
 fn bring_back(tab: BrowserTab, arrival: Arrival) {
+  finished = Example.cub_wins.played()
   match arrival {
     :last_undo => {
-      store_the_match(tab, is_finished: false)
+      save_elsewhere(tab, finished.without_last())
       settle()
     }
     :another_tab => {
-      store_the_match(tab, is_finished: false)
+      save_elsewhere(tab, finished.without_last())
       settle()
-      store_the_match(tab, is_finished: true)
+      save_elsewhere(tab, finished)
     }
     :reload => tab.reload()
     :after_a_replay => {
@@ -87,7 +81,7 @@ test "they ignore a press that began before it appeared" {
   pointer = each(Pointer.all)
   tab = open_at_the_ending(pointer)
   for place in buttons(tab) {
-    store_the_match(tab, is_finished: false)
+    save_elsewhere(tab, Example.cub_wins.played().without_last())
     settle()
     put_down(tab, pointer, place)
     await_the_ending(tab)

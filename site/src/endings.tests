@@ -1,51 +1,17 @@
 // Whole matches, and the replays that follow them.
 import test_tabs { BoundingBox, BrowserTab, css, wait }
 import ./night/snowfield
-import ./rules/duel { Duel }
 import ./rules/reckoning { Outcome, reckon }
 import ./state/contest { Assists }
 import ./views/words
 import ./tests/helpers/examples { Example }
-import ./tests/helpers/matches { random_match }
+import ./tests/helpers/matches { Match, random_match }
 import ./tests/helpers/snow { Ink, ink_at }
 import ./tests/helpers/visitor {
-  begin_match, calm, open_for, open_game, play_out, resume, saved_text, settle, status, story,
-  take_in, undo,
+  begin_match, calm, open_for, open_game, play_out, resume, settle, status, story, take_in, undo,
 }
 
 with test_tabs
-
-// A match on the first field, which Russet wins with a hare that Silver brought back.
-const script = [
-  ("Hazel the hare", "Back north-west, north-east"),
-  ("Rime the stoat", "Back north-west, north-east, north-west"),
-  ("Hazel the hare", "Back west, north-east"),
-  ("Rime the stoat", "Back north-east, south-east, north-east"),
-  ("Hazel the hare", "Back north-west, west"),
-  ("Slate the fox", "Leap north-west"),
-  ("Bracken the hare", "Back south-west, south-east"),
-  ("Slate the fox", "Back north-east, 2 strides"),
-  ("Bracken the hare", "Back north-east, south-east"),
-  ("Slate the fox", "Back west"),
-  ("Bracken the hare", "Back west, 2 strides"),
-  ("Slate the fox", "Back north-east, 2 strides"),
-  ("Conker the stoat", "Back east, north-east, south-east"),
-  ("Slate the fox", "Back east"),
-  ("Conker the stoat", "Leap north-east"),
-  ("Birch the hare", "Back east, south-west"),
-  ("Conker the stoat", "Back east"),
-]
-
-fn scripted_match() -> Duel {
-  var played = Duel(snowfield.opening(1))
-  for (name, route) in script {
-    move = played.choices()
-      .first_where(it => words.full_name(it.animal) == name and words.route(it) == route)
-    expect played.undo(move else panic("the script has an undo that isn't offered"))
-  }
-
-  played
-}
 
 test "a match is played to a win, and only then can its history be seen" {
   set_time_limit(120s)
@@ -53,10 +19,10 @@ test "a match is played to a win, and only then can its history be seen" {
   tab.set_reduced_motion(true)
   tab.set_frame_rate(1)
   begin_match(tab, "friend", 1)
-  for (name, route) in script {
+  for move in reverse Example.russet_wins.played().duel.undone {
     expect not tab.is_visible("See what really happened")
-    tab.click(name)
-    tab.click(css(".route", text: route))
+    tab.click(words.full_name(move.animal))
+    tab.click(css(".route", text: words.route(move)))
     wait(450ms)
   }
 
@@ -73,14 +39,14 @@ test "a match is played to a win, and only then can its history be seen" {
   expect tab.is_visible("Snowfield 1")
 }
 
-// The middles of three prints that the script erases.
+// The middles of three prints that Russet's win erases.
 fn erased_prints(tab: BrowserTab) -> List<Ink> {
   [ink_at(tab, 0.5, -2.0), ink_at(tab, -2.5, 4.0), ink_at(tab, 0.5, -4.0)]
 }
 
 test "the players' story replays to the opening scene" {
   set_time_limit(120s)
-  tab = resume(scripted_match())
+  tab = resume(Example.russet_wins.played())
   expect erased_prints(tab) == [:bare, :bare, :bare]
   tab.set_frame_rate(1)
   tab.set_reduced_motion(true)
@@ -96,7 +62,7 @@ test "the players' story replays to the opening scene" {
 
 test "a replay can be scrubbed, paused and left" {
   set_time_limit(120s)
-  tab = resume(scripted_match())
+  tab = resume(Example.russet_wins.played())
   take_in()
   tab.click("Play it forward")
   tab.type("Moves played", "3")
@@ -120,7 +86,7 @@ test "a replay can be scrubbed, paused and left" {
 
 test "the true story runs from the dens to the same scene, and a new match ends it" {
   set_time_limit(120s)
-  tab = resume(scripted_match())
+  tab = resume(Example.russet_wins.played())
   take_in()
   tab.click("See what really happened")
   wait(50ms)
@@ -136,11 +102,10 @@ test "the true story runs from the dens to the same scene, and a new match ends 
 
 test "the page says when a side has to wait" {
   set_time_limit(120s)
-  tab = resume(
-    random_match(
-      it => it.finish() is none and it.turn == :russet and it.undone.first()?.animal.side == :russet
-    )
-  )
+  tab = resume(random_match(none, it => {
+    it.finish() is none and it.turn == :russet and it.undone.first()?.animal.side == :russet
+  }))
+
   expect status(tab) == "Silver has no undo. Russet's turn."
 }
 
@@ -151,7 +116,7 @@ test "the page says how a match ends when the trails run out" {
     (Outcome.ahead(:silver), "Silver wins", "The trails ran out. Silver wins, with more home."),
   )
   night = snowfield.true_story(1)
-  tab = resume(random_match(it => reckon(it, night)?.outcome == outcome))
+  tab = resume(random_match(none, it => reckon(it, night)?.outcome == outcome))
   expect status(tab) == verdict and tab.is_visible(heading)
 }
 
@@ -171,14 +136,15 @@ fn is_inside(inner: BoundingBox, outer: BoundingBox) -> Bool {
 
 test "the ending fits where the panel leaves the field narrow" {
   set_time_limit(120s)
-  tab = resume(scripted_match())
+  tab = resume(Example.russet_wins.played())
   tab.resize(720, 600)
   expect ending_fits(tab)
 }
 
 test "the ending fits the field in windows of every shape" {
   set_time_limit(120s)
-  tab = resume(scripted_match(), assists: each(Assists {}, Assists { take_backs: 100, hints: 100 }))
+  assists = each(Assists {}, Assists { take_backs: 100, hints: 100 })
+  tab = resume(Match { ..Example.russet_wins.played(), assists })
   for width in [320, 390, 640, 701, 760, 800, 850, 900, 1024, 1400] {
     for height in [360, 480, 520, 600, 700, 900] {
       tab.resize(width, height)
@@ -189,11 +155,9 @@ test "the ending fits the field in windows of every shape" {
 
 test "the ending fits a phone, either way up" {
   set_time_limit(120s)
-  tab = open_game(is_phone: true)
-  calm(tab)
   assists = Assists { take_backs: 100, hints: 100 }
-  tab.store(:local, "match", saved_text(scripted_match(), none, assists: assists))
-  settle()
+  tab = resume(Match { ..Example.russet_wins.played(), assists }, is_phone: true)
+  calm(tab)
   for width in [320, 330, 360, 390, 490, 521, 568, 701, 740, 844] {
     tab.resize(width, if width > 560 { 360 } else { 700 })
     expect ending_fits(tab)
@@ -202,7 +166,7 @@ test "the ending fits a phone, either way up" {
 
 test "as the true story leaves the dens, each score is the side's animals that are home" {
   set_time_limit(120s)
-  tab = resume(scripted_match())
+  tab = resume(Example.russet_wins.played())
   take_in()
   tab.click("See what really happened")
   wait(50ms)
@@ -218,7 +182,7 @@ test "as the true story leaves the dens, each score is the side's animals that a
 
 test "a take-back closes any replay, and holds back the true story until the match ends again" {
   set_time_limit(120s)
-  tab = resume(scripted_match())
+  tab = resume(Example.russet_wins.played())
   calm(tab)
   expect not tab.has_text(css(".ending"), "With")
   take_in()
@@ -241,7 +205,7 @@ test "a take-back closes any replay, and holds back the true story until the mat
 
 test "the ending is out of the way while looking back, and a friend's undo can be played from" {
   set_time_limit(120s)
-  tab = resume(scripted_match())
+  tab = resume(Example.russet_wins.played())
   second_line = css(".story li:nth-child(2) button")
   tab.click(second_line)
   expect status(tab) == "Undo 16 of 17" and tab.count(css(".ending")) == 0
@@ -262,7 +226,7 @@ fn shows_line(tab: BrowserTab, number: Int) -> Bool {
 
 test "a long story scrolls to the undo that's looked at, and back to its top afterward" {
   set_time_limit(120s)
-  tab = resume(scripted_match())
+  tab = resume(Example.russet_wins.played())
   tab.resize(1366, 650)
   tab.click(css(".story li:first-child button"))
   for _ in 0..16 { tab.press("left") }
@@ -274,11 +238,9 @@ test "a long story scrolls to the undo that's looked at, and back to its top aft
 
 test "the panel says why a picked animal has no undo, or else how it goes" {
   set_time_limit(120s)
-  var played = Example.silver_truer.played()
-  played.take_back()
   tab = open_for(:mouse)
   calm(tab)
-  play_out(tab, played, none, 28)
+  play_out(tab, Example.silver_truer.played().without_last())
   for (animal, situation, undos) in [
     ("Hazel the hare", "Safe in the den.", 0),
     (
@@ -297,7 +259,7 @@ test "at dawn, “Play” starts a replay again, and “Done” returns to the r
   set_time_limit(120s)
   tab = open_for(:mouse)
   calm(tab)
-  play_out(tab, Example.silver_truer.played(), none, 28)
+  play_out(tab, Example.silver_truer.played())
   take_in()
   for button in ["Play it forward", "Play"] {
     tab.click(button)

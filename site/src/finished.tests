@@ -6,8 +6,8 @@ import ./tests/helpers/examples { Example }
 // The numbers of the true undos, from the first that was made, then each side's count, and the
 // result.
 fn reckoned(example: Example) -> (List<Int>, Int, Int, Outcome) {
-  played = example.played()
-  found = reckon(played, snowfield.true_story(example.field())) else panic("the match is over")
+  played = example.played().duel
+  found = reckon(played, snowfield.true_story(example.field)) else panic("the match is over")
   var numbers = List<Int>()
   for i, move in played.undone.reversed() {
     if found.true_undos.has(move) { numbers.push(i + 1) }
@@ -26,7 +26,7 @@ test reckoned {
 }
 
 test "there's no reckoning before the end, or by another field's night" {
-  var played = Example.silver_truer.played()
+  var played = Example.silver_truer.played().duel
   expect reckon(played, snowfield.true_story(29)) is none
   played.take_back()
   expect reckon(played, snowfield.true_story(28)) is none

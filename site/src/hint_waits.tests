@@ -1,17 +1,16 @@
 // Presses on undos that come as the undos change. In a test, a hint takes 10 ms.
 import test_tabs { BrowserTab, css, wait }
+import ./tests/helpers/matches { match_of }
 import ./tests/helpers/pressing { Pointer, expect_ignored, lift, middle_of, press_at, put_down }
 import ./tests/helpers/snow { board, hover_at, pixel_of }
-import ./tests/helpers/visitor { begin_match, calm, open_for, settle, story, take_in }
+import ./tests/helpers/visitor { begin_match, calm, open_for, story, take_in }
 
 with test_tabs
 
 // On this field, the first hint is for Ember.
 fn open_match(pointer: Pointer) -> BrowserTab {
-  tab = open_for(pointer)
+  tab = open_for(pointer, saved: match_of(6190, none, []).saved_text())
   calm(tab)
-  tab.store(:local, "match", `{"setup":{"field":6190,"rival":null}}`)
-  settle()
   tab
 }
 

@@ -2,10 +2,11 @@
 import test_tabs { BrowserTab, css, wait }
 import ./rules/animals { Animal }
 import ./state/contest { Assists }
-import ./tests/helpers/matches { match_of }
+import ./tests/helpers/examples { Example }
+import ./tests/helpers/matches { Match, match_of }
 import ./tests/helpers/visitor {
-  begin_match, calm, has_story_of, open_game, resume, saved_text, settle, standing, status, story,
-  take_in, undo,
+  begin_match, calm, has_story_of, open_game, resume, save_elsewhere, settle, standing, status,
+  story, take_in, undo,
 }
 
 with test_tabs
@@ -24,9 +25,8 @@ fn has_counts(tab: BrowserTab, take_backs: Int, hints: Int) -> Bool {
 
 test "on snowfield 45, a hint finds a better undo than the one that's played from" {
   set_time_limit(120s)
-  first = (Animal.conker, "Back north-east, east, south-west")
-  played = match_of(45, :tracker, [first, (Animal.conker, "Back south-west, west, north-west")])
-  tab = resume(played, :tracker, field: 45)
+  played = Example.tracker_cuts_off.played()
+  tab = resume(played)
   calm(tab)
   tab.click(css(".story li:nth-child(3) button"))
   tab.press("right")
@@ -39,7 +39,7 @@ test "on snowfield 45, a hint finds a better undo than the one that's played fro
 
   wait(2s)
   tab.press("escape")
-  expect has_story_of(tab, match_of(45, :tracker, [first]))
+  expect has_story_of(tab, played.without_last(2))
   undo(tab, "Hazel the hare", "Back north-east, 2 strides")
   tab.click(css(".story li:first-child button"))
   expect tab.texts(css(".looking-back p")) == ["Rime Back north-west, west, north-east"]
@@ -50,7 +50,7 @@ test "on snowfield 125, a friend gets a hint for Silver, and its marker's key ma
   set_time_limit(120s)
   first = (Animal.conker, "Back north-east, north-west, north-east")
   second = (Animal.pearl, "Back north-west, north-east")
-  tab = resume(match_of(125, none, [first, second]), field: 125)
+  tab = resume(match_of(125, none, [first, second]))
   tab.press("backspace")
   tab.press("?")
   wait(50ms)
@@ -61,7 +61,7 @@ test "on snowfield 125, a friend gets a hint for Silver, and its marker's key ma
 
 test "on snowfield 39, a hint is the Elder's whoever the rival is, and outlasts the pointer" {
   set_time_limit(120s)
-  tab = resume(match_of(39, :cub, []), :cub, field: 39)
+  tab = resume(match_of(39, :cub, []))
   calm(tab)
   expected: List<Text> = ["Conker the stoat", "Back west, south-east"]
 
@@ -86,15 +86,7 @@ test "on snowfield 39, a hint is the Elder's whoever the rival is, and outlasts 
 
 test "on snowfield 178, the ending owns up to a take-back and a hint that was asked for twice" {
   set_time_limit(120s)
-  played = match_of(178, :cub, [
-    (Animal.conker, "Leap north-west"),
-    (Animal.hazel, "Back east, north-east"),
-    (Animal.hazel, "Back south-east, north-east"),
-    (Animal.conker, "Back west, north-east"),
-    (Animal.ember, "Back south-west"),
-    (Animal.conker, "Back north-east, west"),
-  ])
-  tab = resume(played, :cub, field: 178)
+  tab = resume(Example.cub_wins.played())
   calm(tab)
   ending = "Between you, you've told a night of 12 moves."
   true_undos = "True undos: Russet 2, Silver 1."
@@ -167,10 +159,7 @@ test "a hint that's overtaken is neither shown nor counted" {
 
 test "a hint counts once across reloads and tabs, and doesn't interrupt another tab" {
   set_time_limit(120s)
-  tabs = [
-    resume(match_of(39, none, [(Animal.conker, "Back west, south-east")]), field: 39),
-    open_game(),
-  ]
+  tabs = [resume(match_of(39, none, [(Animal.conker, "Back west, south-east")])), open_game()]
   for tab in tabs { calm(tab) }
 
   tabs[1].click(css(".story button"))
@@ -196,9 +185,9 @@ test "a tab that missed a save lowers no count, by a hint or a take-back" {
   played = match_of(1, none, [(Animal.ember, "Back west")])
   tab = resume(played)
   calm(tab)
-  newer = saved_text(played, none, assists: Assists { take_backs: 2, hints: 3 })
-  tab.store(:local, "match", newer, is_heard: false)
+  newer = Match { ..played, assists: Assists { take_backs: 2, hints: 3 } }
+  save_elsewhere(tab, newer, is_heard: false)
   tab.press(each("?", "backspace"))
   settle()
-  expect tab.stored(:local, "match") == newer and has_story_of(tab, played)
+  expect tab.stored(:local, "match") == newer.saved_text() and has_story_of(tab, played)
 }

@@ -1,25 +1,13 @@
 // Presses that come as a match ends. On snowfield 22, the Elder wins with an undo of Pearl's.
 import test_tabs { BrowserTab, becomes_true, css, wait }
-import ./rules/animals { Animal }
-import ./rules/duel { Duel }
-import ./tests/helpers/matches { match_of }
+import ./tests/helpers/examples { Example }
+import ./tests/helpers/matches { Match, match_of }
 import ./tests/helpers/pressing { Pointer, lift, middle_of, press_at, put_down }
 import ./tests/helpers/visitor {
-  calm, has_story_of, open_for, play_out, saved_text, settle, standing, status, story, take_in,
+  calm, has_story_of, open_for, play_out, save_elsewhere, settle, standing, status, story, take_in,
 }
 
 with test_tabs
-
-fn lost_match() -> Duel {
-  match_of(22, :elder, [
-    (Animal.conker, "Back north-west, east"),
-    (Animal.ember, "Leap east-north-east"),
-    (Animal.ember, "Back south-west"),
-    (Animal.conker, "Leap west-south-west"),
-    (Animal.conker, "Back west"),
-    (Animal.conker, "Back south-west, north-west"),
-  ])
-}
 
 // The ending will have "Fresh snow" here on a desktop, and "Rematch" on a phone.
 table embers_place(pointer: Pointer) -> (F64, F64) {
@@ -27,10 +15,8 @@ table embers_place(pointer: Pointer) -> (F64, F64) {
   :finger => (235.0, 292.0)
 }
 
-fn reach_the_last_undo(tab: BrowserTab, finished: Duel) {
-  var played = copy finished
-  played.take_back()
-  tab.store(:local, "match", saved_text(played, :elder, field: 22))
+fn reach_the_last_undo(tab: BrowserTab, finished: Match) {
+  save_elsewhere(tab, finished.without_last())
   expect becomes_true(5s, () => status(tab) == "Pearl walks back…")
 }
 
@@ -38,7 +24,7 @@ fn reach_the_ending(tab: BrowserTab) {
   expect becomes_true(5s, () => tab.count(css(".ending")) == 1)
 }
 
-fn shows_the_loss(tab: BrowserTab, finished: Duel) -> Bool {
+fn shows_the_loss(tab: BrowserTab, finished: Match) -> Bool {
   story(tab).size == 12
     and has_story_of(tab, finished)
     and tab.texts(css(".ending h2, .true-undos"))
@@ -48,7 +34,7 @@ fn shows_the_loss(tab: BrowserTab, finished: Duel) -> Bool {
 test "a press on Ember as the ending appears keeps the match" {
   set_time_limit(240s)
   pointer = each(Pointer.all)
-  (tab, finished) = (open_for(pointer), lost_match())
+  (tab, finished) = (open_for(pointer), Example.elder_wins.played())
   for (delay, is_still) in [(0ms, false), (100ms, true), (300ms, true)] {
     tab.set_reduced_motion(is_still)
     reach_the_last_undo(tab, finished)
@@ -66,7 +52,7 @@ test "a press on Ember as the ending appears keeps the match" {
 
 test "a press that's held from then on keeps it too, and a later one works" {
   set_time_limit(240s)
-  (tab, finished) = (open_for(:mouse), lost_match())
+  (tab, finished) = (open_for(:mouse), Example.elder_wins.played())
   reach_the_last_undo(tab, finished)
   reach_the_ending(tab)
   wait(100ms)
@@ -94,7 +80,7 @@ test "an animal that's picked during the last undo is let go when the match ends
   pointer = each(Pointer.all)
   tab = open_for(pointer)
   calm(tab)
-  reach_the_last_undo(tab, lost_match())
+  reach_the_last_undo(tab, Example.elder_wins.played())
   press_at(tab, pointer, embers_place(pointer))
   expect tab.texts(css(".offers h2")) == ["Ember the fox"]
   reach_the_ending(tab)
@@ -113,7 +99,7 @@ test "an animal that's picked during the last undo is let go when the match ends
 
 test "a finished match shows its story, whatever is pressed during its last undo" {
   set_time_limit(240s)
-  (tab, finished) = (open_for(:mouse), lost_match())
+  (tab, finished) = (open_for(:mouse), Example.elder_wins.played())
   calm(tab)
   for round in 0..6 {
     reach_the_last_undo(tab, finished)
@@ -141,7 +127,7 @@ test "“New match” starts from the present rival, and Escape drops the one th
   set_time_limit(240s)
   tab = open_for(:mouse)
   calm(tab)
-  play_out(tab, lost_match(), :elder, 22)
+  play_out(tab, Example.elder_wins.played())
   expect tab.is_visible("Silver wins")
   saved = tab.stored(:local, "match")
   tab.click("New match")
@@ -154,10 +140,10 @@ test "“New match” starts from the present rival, and Escape drops the one th
 
 test "“Rematch” keeps the field and the rival, and “Fresh snow” keeps just the rival" {
   set_time_limit(240s)
-  (tab, finished) = (open_for(:mouse), lost_match())
+  (tab, finished) = (open_for(:mouse), Example.elder_wins.played())
   calm(tab)
   for (button, keeps_the_field) in [("Rematch", true), ("Fresh snow", false)] {
-    tab.store(:local, "match", saved_text(finished, :elder, field: 22))
+    save_elsewhere(tab, finished)
     reach_the_ending(tab)
     take_in()
     tab.click(button)

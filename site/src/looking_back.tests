@@ -1,8 +1,6 @@
 // What the story says of each undo, and looking back at one.
 import test_tabs { BrowserTab, css, wait }
-import ./rules/animals { Animal }
-import ./rules/duel { Duel }
-import ./tests/helpers/matches { match_of }
+import ./tests/helpers/examples { Example }
 import ./tests/helpers/snow { Ink, board, ink_at, picture, pixel_of }
 import ./tests/helpers/visitor {
   calm, has_story_of, open_game, resume, settle, standing, status, story, take_in,
@@ -10,19 +8,9 @@ import ./tests/helpers/visitor {
 
 with test_tabs
 
-// On snowfield 45, the Tracker's Birch cuts off two of Russet's animals.
-fn cutting_match() -> Duel {
-  match_of(45, :tracker, [
-    (Animal.conker, "Back north-east, east, south-west"),
-    (Animal.conker, "Back south-west, west, north-west"),
-  ])
-}
-
-fn open_cutting_match() -> BrowserTab { resume(cutting_match(), :tracker, field: 45) }
-
 test "on snowfield 45, each line says whom its undo delayed or cut off" {
   set_time_limit(120s)
-  tab = open_cutting_match()
+  tab = resume(Example.tracker_cuts_off.played())
   expect tab.texts(css(".story li")) == [
     "Birch bounded 2 strides. Cuts off Ember. Cuts off Hazel.",
     "Conker wove 3 strides.",
@@ -40,7 +28,7 @@ fn is_faint(tab: BrowserTab, column: F64, row: F64, ink: Ink) -> Bool {
 
 test "the latest undo is a faint outline in its side's color, even after a reload" {
   set_time_limit(120s)
-  tab = open_cutting_match()
+  tab = resume(Example.tracker_cuts_off.played())
 
   // Birch went from (-1, 0) to (1, -2), and Conker before that from (0, 2) to (-1, 3) and on.
   for (column, row) in [(-0.5, -0.5), (0.5, -1.5)] {
@@ -63,7 +51,7 @@ fn route(tab: BrowserTab) -> Text { tab.texts(css(".looking-back .route")).join(
 
 test "a line shows the scene before its undo, and looking changes nothing" {
   set_time_limit(120s)
-  tab = open_cutting_match()
+  tab = resume(Example.tracker_cuts_off.played())
   tab.set_reduced_motion(true)
   settle()
   (now, saved) = (picture(tab), tab.stored(:local, "match"))
@@ -86,7 +74,7 @@ test "a line shows the scene before its undo, and looking changes nothing" {
 
 test "the arrows step through the undos, and stop at the ends" {
   set_time_limit(120s)
-  tab = open_cutting_match()
+  tab = resume(Example.tracker_cuts_off.played())
   tab.press("left")
   expect status(tab) == "Your turn. Pick a ringed animal."
   tab.press_in(line(3), "enter")
@@ -114,7 +102,7 @@ test "the arrows step through the undos, and stop at the ends" {
 
 test "while looking back, an animal shows the way that it had, but can't be moved" {
   set_time_limit(120s)
-  tab = open_cutting_match()
+  tab = resume(Example.tracker_cuts_off.played())
   tab.click(line(2))
   tab.click("Hazel the hare")
   settle()
@@ -123,13 +111,13 @@ test "while looking back, an animal shows the way that it had, but can't be move
   expect ink_at(tab, 0.0, -1.0) == :russet and tab.count(css(".ready, .offers")) == 0
   for key in ["s", "1", "1"] { tab.press(key) }
 
-  expect status(tab) == "Undo 3 of 4" and has_story_of(tab, cutting_match())
+  expect status(tab) == "Undo 3 of 4" and has_story_of(tab, Example.tracker_cuts_off.played())
 }
 
 test "playing from a person's undo is one take-back, however many undos it drops" {
   set_time_limit(120s)
   (number, left) = each((2, 2), (4, 0))
-  tab = open_cutting_match()
+  tab = resume(Example.tracker_cuts_off.played())
   tab.click(line(number))
   take_in()
   tab.click("Play from here")
@@ -154,7 +142,7 @@ test "looking back ends when the computer answers, in each tab" {
 
 test "a double click on an undo doesn't go on to look back" {
   set_time_limit(120s)
-  tab = open_cutting_match()
+  tab = resume(Example.tracker_cuts_off.played())
   tab.click("Conker the stoat")
   tab.double_click(css("li:nth-child(2) .route"))
   expect story(tab).size == 5 and status(tab) == "Conker walks back…"

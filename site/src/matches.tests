@@ -1,6 +1,7 @@
 // Starting, interrupting and resuming a match.
 import test_tabs { css, wait }
-import ./tests/helpers/visitor { begin_match, open_for, open_game, settle, status, story, undo }
+import ./tests/helpers/old_saves
+import ./tests/helpers/visitor { begin_match, open_for, open_game, status, story, undo }
 
 with test_tabs
 
@@ -73,26 +74,14 @@ test "a reload keeps the match, and the computer still takes its turn" {
 
 test "a match that an earlier version saved resumes where it was" {
   set_time_limit(120s)
-  tab = open_game()
-  saved = `{"setup":{"field":274,"rival":null},"undone":[`
-    + `{"animal":"slate","from":15,"to":22,"prints":[{"from":15,"heading":"south_west"}]},`
-    + `{"animal":"ember","from":31,"to":46,"prints":[],"victim":"birch"}]}`
-  tab.store(:local, "match", saved)
-  tab.reload()
-  settle()
+  tab = open_game(saved: old_saves.without_counts)
   expect story(tab) == ["Slate trotted 1 stride.", "Ember pounced on Birch."]
   expect status(tab) == "Russet's turn. Pick a ringed animal."
 }
 
 test "a saved match keeps an undo that the computer would no longer choose" {
   set_time_limit(120s)
-  tab = open_game()
-  saved = `{"setup":{"field":272,"rival":"cub"},"undone":[{"animal":"pearl","from":6,"to":14,`
-    + `"prints":[{"from":6,"heading":"east"},{"from":7,"heading":"south_east"}]},`
-    + `{"animal":"conker","from":28,"to":20,"prints":[{"from":28,"heading":"north_east"}]}]}`
-  tab.store(:local, "match", saved)
-  tab.reload()
-  settle()
+  tab = open_game(saved: old_saves.cubs_dead_end)
   expect story(tab) == ["Pearl bounded 2 strides.", "Conker wove 1 stride."]
   expect tab.texts(css("#standing-pearl")) == ["cut off"]
   expect status(tab) == "Your turn. Pick a ringed animal."
@@ -100,11 +89,8 @@ test "a saved match keeps an undo that the computer would no longer choose" {
 
 test "a saved undo that breaks the rules is dropped" {
   set_time_limit(120s)
-  tab = open_game()
   cheat = `{"setup":{"field":1,"rival":null},"undone":[{"animal":"ember","from":34,"to":39}]}`
-  tab.store(:local, "match", cheat)
-  tab.reload()
-  settle()
+  tab = open_game(saved: cheat)
   expect story(tab).is_empty() and status(tab) == "Russet's turn. Pick a ringed animal."
 }
 
@@ -151,10 +137,7 @@ test "while a pounce is undone, the status line says who is back" {
 
 test "a saved match whose text is cut short gives way to the first field" {
   set_time_limit(120s)
-  tab = open_for(:mouse)
-  tab.store(:local, "match", `{"setup":{"field":28,"ri`)
-  tab.reload()
-  settle()
+  tab = open_for(:mouse, saved: `{"setup":{"field":28,"ri`)
   expect tab.is_visible("Snowfield 1") and tab.is_visible("The Tracker")
   expect status(tab) == "Your turn. Pick a ringed animal."
 }

@@ -38,11 +38,12 @@ test "every choice has its own words, and a marker that can be clicked" {
 
 test "the page offers every choice, even when there are more than nine" with test_tabs {
   set_time_limit(120s)
-  played = random_match(it => Animal.all.any(animal => choices_of(it, animal).size > 9))
+  played = random_match(none, it => Animal.all.any(animal => choices_of(it, animal).size > 9))
   tab = resume(played)
   for animal in Animal.all {
     tab.click(words.full_name(animal))
-    expect tab.texts(css(".route")).sorted() == choices_of(played, animal).map(words.route).sorted()
+    expect tab.texts(css(".route")).sorted()
+      == choices_of(played.duel, animal).map(words.route).sorted()
   }
 }
 
@@ -54,8 +55,8 @@ fn cutting_offer(played: Duel) -> Forecast? {
 
 test "the page warns of every setback, and a cut-off animal is then shown as one" with test_tabs {
   set_time_limit(120s)
-  played = random_match(it => cutting_offer(it) is not none)
-  offer = cutting_offer(played) else panic("the match was chosen to have one")
+  played = random_match(none, it => cutting_offer(it) is not none)
+  offer = cutting_offer(played.duel) else panic("the match was chosen to have one")
   standing = css("#standing-{offer.setbacks[0].animal.name}")
   route = css(".route", text: words.route(offer.move))
 

@@ -1,20 +1,15 @@
 // Second thoughts on a small screen.
 import test_tabs { BrowserTab, css, wait }
-import ./rules/animals { Animal }
-import ./tests/helpers/matches { match_of, random_match }
+import ./tests/helpers/examples { Example }
+import ./tests/helpers/matches { Match, random_match }
 import ./tests/helpers/snow { board, pixel_of, tap_at }
-import ./tests/helpers/visitor { calm, open_game, saved_text, settle, status, story, take_in }
+import ./tests/helpers/visitor { calm, open_game, resume, settle, status, story, take_in }
 
 with test_tabs
 
-// Opens a match whose story is too long for a phone's screen.
-fn open_long_match() -> BrowserTab {
-  tab = open_game(is_phone: true)
-  calm(tab)
-  played = random_match(it => it.undone.size == 14 and it.finish() is none)
-  tab.store(:local, "match", saved_text(played, none))
-  settle()
-  tab
+// Its story is too long for a phone's screen.
+fn long_match() -> Match {
+  random_match(none, it => it.undone.size == 14 and it.finish() is none)
 }
 
 fn is_in_view(tab: BrowserTab, selector: Str, width: Int, height: Int) -> Bool {
@@ -29,7 +24,8 @@ fn is_in_view(tab: BrowserTab, selector: Str, width: Int, height: Int) -> Bool {
 
 test "both buttons are in view with the snow, and stay in view as the page scrolls" {
   set_time_limit(120s)
-  tab = open_long_match()
+  tab = resume(long_match(), is_phone: true)
+  calm(tab)
   for (width, height) in [(320, 568), (390, 800), (844, 390)] {
     tab.resize(width, height)
     tab.hover(css("h1"))
@@ -45,7 +41,8 @@ test "both buttons are in view with the snow, and stay in view as the page scrol
 
 test "a tap on a line brings the snow back into view, with the ways to go on" {
   set_time_limit(120s)
-  tab = open_long_match()
+  tab = resume(long_match(), is_phone: true)
+  calm(tab)
   tab.resize(320, 568)
   for _ in 0..2 {
     tab.tap(css(".story li:nth-child(12) button"))
@@ -61,11 +58,8 @@ test "a tap on a line brings the snow back into view, with the ways to go on" {
 
 test "one tap on a hint's marker makes its undo" {
   set_time_limit(120s)
-  tab = open_game(is_phone: true)
+  tab = resume(Example.tracker_cuts_off.played().without_last(2), is_phone: true)
   calm(tab)
-  played = match_of(45, :tracker, [(Animal.conker, "Back north-east, east, south-west")])
-  tab.store(:local, "match", saved_text(played, :tracker, field: 45))
-  settle()
   tab.tap("Hint")
   settle()
   expect tab.texts(css(".previewed .route")) == ["Back north-east, 2 strides"]

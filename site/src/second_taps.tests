@@ -2,18 +2,14 @@
 import test_tabs { BrowserTab, css, wait }
 import ./tests/helpers/examples { Example }
 import ./tests/helpers/pressing { Pointer, expect_ignored, lift, middle_of, press_at, put_down }
-import ./tests/helpers/visitor {
-  calm, has_story_of, open_for, saved_text, settle, status, story, take_in,
-}
+import ./tests/helpers/visitor { calm, has_story_of, open_for, settle, status, story, take_in }
 
 with test_tabs
 
 // This has ten undos, between two friends.
 fn open_level_match(pointer: Pointer) -> BrowserTab {
-  tab = open_for(pointer)
+  tab = open_for(pointer, saved: Example.silver_truer.played().saved_text())
   calm(tab)
-  tab.store(:local, "match", saved_text(Example.silver_truer.played(), none, field: 28))
-  settle()
   tab
 }
 

@@ -1,13 +1,11 @@
 // A browser keeps one match, however many tabs are open on it.
 import random
 import test_tabs { BrowserTab, becomes_true, css, wait }
-import ./night/snowfield
-import ./rules/duel { Duel }
 import ./search/opponent
 import ./views/words
-import ./tests/helpers/matches { random_match }
+import ./tests/helpers/matches { Match, match_of, random_match }
 import ./tests/helpers/visitor {
-  begin_match, calm, open_game, resume, saved_text, settle, status, story, undo,
+  begin_match, calm, open_game, resume, save_elsewhere, settle, status, story, undo,
 }
 
 with test_tabs
@@ -29,17 +27,17 @@ test "a tab that was left open doesn't save over the undos that another has made
     == ["Conker wove 1 stride.", "Slate pounced on Bracken.", "Ember trotted 3 strides."]
 }
 
-fn shows(tab: BrowserTab, played: Duel) -> Bool {
+fn shows(tab: BrowserTab, played: Match) -> Bool {
   becomes_true(5s, () => {
-    status(tab).contains("turn.") and story(tab) == played.undone.map(words.sentence)
+    status(tab).contains("turn.") and story(tab) == played.duel.undone.map(words.sentence)
   })
 }
 
 test "whichever tab is used, they all show the one match, and it's the one that's saved" {
   set_time_limit(240s)
   rival = each(none, some(opponent.Skill.cub))
-  var played = Duel(snowfield.opening(1)), field = 1, rng = random.new(1)
-  tabs = [resume(played, rival), open_game()]
+  var played = match_of(1, rival, []), rng = random.new(1)
+  tabs = [resume(played), open_game()]
   for tab in tabs { calm(tab) }
 
   var steps: List<Text> = ["undo", "undo", "undo", "undo", "reload", "new match"]
@@ -49,36 +47,35 @@ test "whichever tab is used, they all show the one match, and it's the one that'
     match step {
       "reload" => tab.reload()
       "new match" => {
-        field += 1
-        begin_match(tab, rival?.name else "friend", field)
-        played = Duel(snowfield.opening(field))
+        played = match_of(played.field + 1, rival, [])
+        begin_match(tab, rival?.name else "friend", played.field)
       }
       else => {
-        move = rng.choice(played.choices()) else panic("no match is this short")
+        move = rng.choice(played.duel.choices()) else panic("no match is this short")
         tab.click(words.full_name(move.animal))
         tab.click(css(".route", text: words.route(move)))
-        expect played.undo(move)
-        if rival is some(skill) and opponent.reply(played.scene, skill) is some(reply) {
-          expect played.undo(reply.move)
+        expect played.duel.undo(move)
+        if rival is some(skill) and opponent.reply(played.duel.scene, skill) is some(reply) {
+          expect played.duel.undo(reply.move)
         }
       }
     }
 
     expect tabs.all(other => shows(other, played))
-    expect tab.stored(:local, "match") == saved_text(played, rival, field)
+    expect tab.stored(:local, "match") == played.saved_text()
   }
 }
 
 test "a tab that missed a save takes up that match, in place of its own next undo" {
   set_time_limit(120s)
   (rival, undone) = each((none, 0), (some(opponent.Skill.cub), 1))
-  tab = resume(random_match(it => it.undone.size == undone), rival)
-  newer = random_match(it => it.undone.size == 4 and it.turn == :russet)
-  tab.store(:local, "match", saved_text(newer, rival), is_heard: false)
+  tab = resume(random_match(rival, it => it.undone.size == undone))
+  newer = random_match(rival, it => it.undone.size == 4 and it.turn == :russet)
+  save_elsewhere(tab, newer, is_heard: false)
   if rival is none { undo(tab, "Ember the fox", "Back west") }
 
   expect shows(tab, newer)
-  expect tab.stored(:local, "match") == saved_text(newer, rival)
+  expect tab.stored(:local, "match") == newer.saved_text()
 }
 
 test "a hidden tab leaves the computer's turn alone, and catches up when it's shown" {
@@ -86,13 +83,15 @@ test "a hidden tab leaves the computer's turn alone, and catches up when it's sh
   tab = open_game()
   calm(tab)
   tab.hide()
-  var played = random_match(it => it.undone.size == 1)
-  tab.store(:local, "match", saved_text(played, :cub))
+  var played = random_match(:cub, it => it.undone.size == 1)
+  save_elsewhere(tab, played)
   wait(3s)
-  expect tab.stored(:local, "match") == saved_text(played, :cub)
+  expect tab.stored(:local, "match") == played.saved_text()
 
   tab.show()
-  expect played.undo(opponent.reply(played.scene, :cub)?.move else panic("Silver has an undo"))
+  expect played.duel.undo(
+    opponent.reply(played.duel.scene, :cub)?.move else panic("Silver has an undo")
+  )
   expect shows(tab, played)
 }
 

@@ -2,11 +2,11 @@
 import test_tabs { becomes_true, css, wait }
 import ./rules/animals { Animal }
 import ./state/contest { Assists }
-import ./tests/helpers/matches { match_of }
+import ./tests/helpers/matches { Match, match_of }
+import ./tests/helpers/old_saves
 import ./tests/helpers/snow { picture }
 import ./tests/helpers/visitor {
-  begin_match, calm, has_story_of, open_game, resume, saved_text, settle, standing, status, story,
-  undo,
+  begin_match, calm, has_story_of, open_game, resume, settle, standing, status, story, undo,
 }
 
 with test_tabs
@@ -18,7 +18,7 @@ test "on snowfield 10, one take-back drops Silver's five in a row, during them o
     (Animal.conker, "Back north-west, north-east, west"),
     (Animal.conker, "Back north-east, west, north-east"),
   ])
-  tab = resume(earlier, :tracker, field: 10)
+  tab = resume(earlier)
   calm(tab)
   tab.click("Clove the hare")
   tab.click(css(".route", text: "Back north-west, north-east"))
@@ -86,12 +86,7 @@ test "on snowfield 39, the Cub doesn't answer an undo that's taken back, until i
 
 test "on snowfield 272, a take-back in an older program's match reaches both tabs" {
   set_time_limit(120s)
-  tab = open_game()
-  saved = `{"setup":{"field":272,"rival":"cub"},"undone":[{"animal":"pearl","from":6,"to":14,`
-    + `"prints":[{"from":6,"heading":"east"},{"from":7,"heading":"south_east"}]},`
-    + `{"animal":"conker","from":28,"to":20,"prints":[{"from":28,"heading":"north_east"}]}]}`
-  tab.store(:local, "match", saved)
-  tab.reload()
+  tab = open_game(saved: old_saves.cubs_dead_end)
   tabs = [tab, open_game()]
   for it in tabs { calm(it) }
 
@@ -101,7 +96,7 @@ test "on snowfield 272, a take-back in an older program's match reaches both tab
   opening = match_of(272, :cub, [])
   expect tabs.all(it => has_story_of(it, opening) and it.is_disabled("Take back"))
   expect tab.stored(:local, "match")
-    == saved_text(opening, :cub, 272, assists: Assists { take_backs: 1 })
+    == Match { ..opening, assists: Assists { take_backs: 1 } }.saved_text()
 
   undo(tabs[1], "Conker the stoat", "Back south-west")
   answered = match_of(272, none, [

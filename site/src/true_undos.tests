@@ -3,8 +3,9 @@ import test_tabs { BrowserTab, css, wait }
 import ./rules/animals { Animal }
 import ./tests/helpers/examples { Example }
 import ./tests/helpers/matches { match_of }
+import ./tests/helpers/old_saves
 import ./tests/helpers/visitor {
-  calm, open_game, resume, saved_text, settle, status, take_in, undo,
+  calm, open_game, resume, save_elsewhere, settle, status, take_in, undo,
 }
 
 with test_tabs
@@ -63,26 +64,39 @@ fn expected(example: Example) -> Verdict {
       status: "Silver wins, with three animals home.",
       marked: [1, 3, 6, 8, 9, 10, 12, 19],
     }
+    :russet_wins => Verdict {
+      heading: "Russet wins",
+      counts: "True undos: Russet 4, Silver 1.",
+      status: "Russet wins, with three animals home.",
+      marked: [6, 7, 9, 11, 13],
+    }
     :cub_wins => Verdict {
       heading: "Silver wins",
       counts: "True undos: Russet 2, Silver 1.",
       status: "Silver wins, with three animals home.",
       marked: [3, 8, 9],
     }
+    :elder_wins => Verdict {
+      heading: "Silver wins",
+      counts: "True undos: Russet 3, Silver 4.",
+      status: "Silver wins, with three animals home.",
+      marked: [1, 2, 3, 4, 7, 8, 10],
+    }
+    :tracker_cuts_off => Verdict {
+      heading: "",
+      counts: "",
+      status: "Your turn. Pick a ringed animal.",
+      marked: [],
+    }
   }
 }
 
-// Saves a finished match, as another tab would.
-fn store(tab: BrowserTab, example: Example) {
-  tab.store(:local, "match", saved_text(example.played(), example.rival(), example.field()))
-}
-
-test "each finished match has its own marks, counts and result, whichever came before it" {
-  set_time_limit(120s)
+test "each match has its own marks, counts and result, whichever came before it" {
+  set_time_limit(240s)
   tab = open_game()
   calm(tab)
   for example in Example.all {
-    store(tab, example)
+    save_elsewhere(tab, example.played())
     settle()
     expect shown(tab) == expected(example)
   }
@@ -110,14 +124,14 @@ test "the mark comes after all that a line says of setbacks" {
     (:hazel, "Back south-east, south-west"),
   ]
 
-  lines = resume(match_of(108, none, undos), field: 108).texts(css(".story button"))
+  lines = resume(match_of(108, none, undos)).texts(css(".story button"))
   expect lines.has("Hazel bounded 2 strides. Cuts off Slate. Cuts off Rime. Really happened.")
   expect lines.has("Mist bounded 2 strides. Delays Hazel by 2. Really happened.")
 }
 
 test "the marks stay while looking back" {
   set_time_limit(120s)
-  tab = resume(Example.silver_wins.played(), field: 39)
+  tab = resume(Example.silver_wins.played())
   tab.click(css(".story li:nth-child(19) button"))
   expect status(tab) == "Undo 1 of 19" and marked(tab) == expected(:silver_wins).marked
 }
@@ -128,9 +142,7 @@ fn gives_nothing_away(tab: BrowserTab) -> Bool {
 
 test "in every tab, the marks come when the match ends, and go when it's reopened" {
   set_time_limit(240s)
-  var played = Example.silver_truer.played()
-  played.take_back()
-  tabs = [resume(played, field: 28), open_game()]
+  tabs = [resume(Example.silver_truer.played().without_last()), open_game()]
   for tab in tabs { calm(tab) }
 
   expect tabs.all(gives_nothing_away)
@@ -148,9 +160,7 @@ test "in every tab, the marks come when the match ends, and go when it's reopene
 
 test "the computer's last undo ends a match in the same way" {
   set_time_limit(120s)
-  var played = Example.cub_wins.played()
-  played.take_back()
-  tab = resume(played, :cub, field: 178)
+  tab = resume(Example.cub_wins.played().without_last())
   calm(tab)
   expect gives_nothing_away(tab)
   wait(2500ms)
@@ -159,9 +169,9 @@ test "the computer's last undo ends a match in the same way" {
 
 test "no result is shown until the match's own night has come" {
   set_time_limit(120s)
-  tab = resume(Example.drawn.played(), field: 108)
+  tab = resume(Example.drawn.played())
   calm(tab)
-  store(tab, :silver_truer)
+  save_elsewhere(tab, Example.silver_truer.played())
   wait(15ms)
   expect shown(tab)
     == Verdict { heading: "", counts: "", status: "Checking what really happened…", marked: [] }
@@ -169,32 +179,9 @@ test "no result is shown until the match's own night has come" {
   expect shown(tab) == expected(:silver_truer)
 }
 
-// The version before true undos saved this, and called it a draw.
-const saved_draw = `{"setup":{"field":28,"rival":null},"undone":[`
-  + `{"animal":"conker","from":18,"to":20,"prints":[{"from":18,"heading":"north_east"},`
-  + `{"from":11,"heading":"south_east"},{"from":19,"heading":"east"}]},`
-  + `{"animal":"conker","from":20,"to":30,"prints":[{"from":20,"heading":"east"},`
-  + `{"from":21,"heading":"south_east"}]},`
-  + `{"animal":"slate","from":23,"to":22,"prints":[{"from":23,"heading":"west"}]},`
-  + `{"animal":"hazel","from":56,"to":52,"prints":[{"from":56,"heading":"north_east"},`
-  + `{"from":51,"heading":"east"}]},`
-  + `{"animal":"rime","from":26,"to":19,"prints":[{"from":26,"heading":"east"},`
-  + `{"from":27,"heading":"north_west"},{"from":18,"heading":"east"}]},`
-  + `{"animal":"hazel","from":52,"to":38,"prints":[{"from":52,"heading":"north_east"},`
-  + `{"from":46,"heading":"north_west"}]},`
-  + `{"animal":"rime","from":19,"to":29,"prints":[{"from":19,"heading":"south_east"},`
-  + `{"from":28,"heading":"north_east"},{"from":20,"heading":"south_east"}]},`
-  + `{"animal":"ember","from":15,"to":23,"prints":[{"from":15,"heading":"south_east"}]},`
-  + `{"animal":"pearl","from":42,"to":32,"prints":[{"from":42,"heading":"north_west"},`
-  + `{"from":33,"heading":"west"}]},`
-  + `{"animal":"ember","from":23,"to":31,"prints":[{"from":23,"heading":"south_west"}]}],`
-  + `"assists":{"take_backs":0,"hints":0,"is_hinted":false}}`
-
 test "a draw that an earlier version saved opens as a win in two tabs, and after a reload" {
   set_time_limit(240s)
-  first = open_game()
-  first.store(:local, "match", saved_draw)
-  first.reload()
+  first = open_game(saved: old_saves.draw)
   tabs = [first, open_game()]
   for tab in tabs {
     calm(tab)

@@ -1,23 +1,21 @@
-// Matches that have been played to their end.
+// The matches that several tests use. All but the last have been played to their end.
 import ../../rules/animals { Animal }
-import ../../rules/duel { Duel }
 import ../../search/opponent { Skill }
-import ./matches { match_of }
+import ./matches { Match, match_of }
 
-pub type Example = silver_truer | russet_ahead | russet_truer | drawn | silver_wins | cub_wins
-
-pub table Example.field(self) -> Int {
-  :silver_truer or :russet_ahead or :russet_truer => 28
-  :drawn       => 108
-  :silver_wins => 39
-  :cub_wins    => 178
+pub table Example  | field: Int | rival: Skill? {
+  silver_truer     | 28         | none
+  russet_ahead     | 28         | none
+  russet_truer     | 28         | none
+  drawn            | 108        | none
+  silver_wins      | 39         | none
+  russet_wins      | 1          | none
+  cub_wins         | 178        | :cub
+  elder_wins       | 22         | :elder
+  tracker_cuts_off | 45         | :tracker
 }
 
-pub fn Example.rival(self) -> Skill? {
-  if self == :cub_wins { :cub } else { none }
-}
-
-pub fn Example.played(self) -> Duel { match_of(@field(), @rival(), @undos_by_hand()) }
+pub fn Example.played(self) -> Match { match_of(@field, @rival, @undos_by_hand()) }
 
 const level_match: List<(Animal, Str)> = [
   (:ember, "Back north-east"),
@@ -81,6 +79,27 @@ fn Example.undos_by_hand(self) -> List<(Animal, Str)> {
       (:birch, "Back north-west, 2 strides"),
       (:slate, "Back north-east"),
     ]
+
+    // Russet wins with a hare that Silver brought back.
+    :russet_wins => [
+      (:hazel, "Back north-west, north-east"),
+      (:rime, "Back north-west, north-east, north-west"),
+      (:hazel, "Back west, north-east"),
+      (:rime, "Back north-east, south-east, north-east"),
+      (:hazel, "Back north-west, west"),
+      (:slate, "Leap north-west"),
+      (:bracken, "Back south-west, south-east"),
+      (:slate, "Back north-east, 2 strides"),
+      (:bracken, "Back north-east, south-east"),
+      (:slate, "Back west"),
+      (:bracken, "Back west, 2 strides"),
+      (:slate, "Back north-east, 2 strides"),
+      (:conker, "Back east, north-east, south-east"),
+      (:slate, "Back east"),
+      (:conker, "Leap north-east"),
+      (:birch, "Back east, south-west"),
+      (:conker, "Back east"),
+    ]
     :cub_wins => [
       (:conker, "Leap north-west"),
       (:hazel, "Back east, north-east"),
@@ -88,6 +107,22 @@ fn Example.undos_by_hand(self) -> List<(Animal, Str)> {
       (:conker, "Back west, north-east"),
       (:ember, "Back south-west"),
       (:conker, "Back north-east, west"),
+    ]
+
+    // The Elder wins with an undo of Pearl's.
+    :elder_wins => [
+      (:conker, "Back north-west, east"),
+      (:ember, "Leap east-north-east"),
+      (:ember, "Back south-west"),
+      (:conker, "Leap west-south-west"),
+      (:conker, "Back west"),
+      (:conker, "Back south-west, north-west"),
+    ]
+
+    // The Tracker's Birch cuts off two of Russet's animals.
+    :tracker_cuts_off => [
+      (:conker, "Back north-east, east, south-west"),
+      (:conker, "Back south-west, west, north-west"),
     ]
   }
 }

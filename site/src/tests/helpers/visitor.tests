@@ -2,20 +2,29 @@
 import json
 import test_tabs { BrowserTab, becomes_true, css, open_blank_tab, wait }
 import ../../rules/animals { Animal }
-import ../../rules/duel { Duel }
-import ../../search/opponent { Skill }
-import ../../state/contest { Assists }
 import ../../views/words
+import ./matches { Match }
 import ./pressing { Pointer }
 
-pub fn open_game(is_phone: Bool = false) -> BrowserTab {
+// With nothing to put there first, it opens on what the browser has saved already.
+pub fn open_game(is_phone: Bool = false, saved: Str? = none) -> BrowserTab {
   tab = open_blank_tab()
   if is_phone { tab.add_touch_screen() }
   if is_phone { tab.resize(390, 800, pixel_ratio: 2.0) } else { tab.resize(1400, 900) }
+  if saved is not none { tab.store(:local, "match", saved) }
   tab.visit("/")
   tab.set_frame_rate(5)
   settle()
   tab
+}
+
+pub fn resume(played: Match, is_phone: Bool = false) -> BrowserTab {
+  open_game(is_phone, saved: played.saved_text())
+}
+
+// Saves a match as another tab would.
+pub fn save_elsewhere(tab: BrowserTab, played: Match, is_heard: Bool = true) {
+  tab.store(:local, "match", played.saved_text(), is_heard)
 }
 
 // Drawing frames takes most of a test's time.
@@ -50,60 +59,11 @@ pub fn begin_match(tab: BrowserTab, rival: Str, field: Int) {
   settle()
 }
 
-pub fn saved_text(
-  played: Duel,
-  rival: Skill?,
-  field: Int = 1,
-  assists: Assists = Assists {},
-) -> Text {
-  name = if rival is some(skill) { "\"{skill.name}\"" } else { "null" }
-  `{"setup":{"field":`
-    + "{field}"
-    + `,"rival":`
-    + name
-    + `},"undone":`
-    + json.encode(played.undone)
-    + `,"assists":`
-    + json.encode(assists)
-    + "}"
-}
-
-// Opens the page on a saved match.
-pub fn resume(
-  played: Duel,
-  rival: Skill? = none,
-  field: Int = 1,
-  assists: Assists = Assists {},
-) -> BrowserTab {
-  tab = open_game()
-  tab.store(:local, "match", saved_text(played, rival, field, assists))
-  tab.reload()
-  settle()
-  tab
-}
-
-pub fn standing(tab: BrowserTab, animal: Animal) -> Text {
-  tab.texts(css("#standing-{animal.name}")).join("")
-}
-
-// Several undos can have the same sentence, so this reads the saved match too.
-pub fn has_story_of(tab: BrowserTab, played: Duel) -> Bool {
-  story(tab) == played.undone.map(words.sentence)
-    and tab.stored(:local, "match")?.contains(`"undone":` + json.encode(played.undone)) == true
-}
-
-// A desktop's window for a mouse, and a phone's for a finger.
-pub fn open_for(pointer: Pointer) -> BrowserTab {
-  tab = open_game(is_phone: pointer == :finger)
-  if pointer == :finger { tab.resize(390, 844) } else { tab.resize(1280, 800) }
-  tab
-}
-
 // Begins a match, and makes each of its undos that's a person's from the panel.
-pub fn play_out(tab: BrowserTab, played: Duel, rival: Skill?, field: Int) {
-  begin_match(tab, rival?.name else "friend", field)
-  for move in reverse played.undone {
-    if rival is not none and move.animal.side == :silver { continue }
+pub fn play_out(tab: BrowserTab, played: Match) {
+  begin_match(tab, played.rival?.name else "friend", played.field)
+  for move in reverse played.duel.undone {
+    if played.rival is not none and move.animal.side == :silver { continue }
     expect becomes_true(10s, () => tab.count(css(".ready")) > 0)
     tab.click(words.full_name(move.animal))
     tab.click(css(".route", text: words.route(move)))
@@ -111,4 +71,21 @@ pub fn play_out(tab: BrowserTab, played: Duel, rival: Skill?, field: Int) {
 
   expect becomes_true(10s, () => tab.count(css(".ready, .ending")) > 0)
   expect has_story_of(tab, played)
+}
+
+// Several undos can have the same sentence, so this reads the saved match too.
+pub fn has_story_of(tab: BrowserTab, played: Match) -> Bool {
+  story(tab) == played.duel.undone.map(words.sentence)
+    and tab.stored(:local, "match")?.contains(`"undone":` + json.encode(played.duel.undone)) == true
+}
+
+pub fn standing(tab: BrowserTab, animal: Animal) -> Text {
+  tab.texts(css("#standing-{animal.name}")).join("")
+}
+
+// A desktop's window for a mouse, and a phone's for a finger.
+pub fn open_for(pointer: Pointer, saved: Str? = none) -> BrowserTab {
+  tab = open_game(is_phone: pointer == :finger, saved)
+  if pointer == :finger { tab.resize(390, 844) } else { tab.resize(1280, 800) }
+  tab
 }
