@@ -1,7 +1,7 @@
 // On the first field, Ember stands at (0, 1), at the end of a straight trail from the west.
 import test_tabs { css, wait }
 import ./tests/helpers/snow { click_at, hover_at, ink_at, tap_at }
-import ./tests/helpers/visitor { open_game, settle, status, story, undo }
+import ./tests/helpers/visitor { open_game, row_for, settle, status, story, undo }
 
 with test_tabs
 
@@ -39,7 +39,7 @@ test "pointing at a rival shows its way home" {
 
 test "a finger's first tap on a marker only shows the undo" {
   set_time_limit(120s)
-  tab = open_game(is_phone: true)
+  tab = open_game(:phone)
   tap_at(tab, 0.0, 1.0)
   tap_at(tab, -2.0, 1.0)
   wait(1200ms)
@@ -68,7 +68,7 @@ test "an undo does what its forecast said" {
   expect tab.texts(css(".outlook")) == ["2 to go", "3 to go", "3 to go"]
   expect tab.texts(css(".setback")) == ["Delays Rime by 1."]
 
-  tab.click(css(".route", text: "Back east, north-west"))
+  tab.click(row_for("Back east, north-west"))
   expect tab.texts(css("#standing-hazel, #standing-rime")) == ["3 to go", "3 to go"]
 }
 
@@ -142,7 +142,7 @@ test "the rules explain second thoughts, and list their keys" {
 
 test "the page fits a phone" {
   set_time_limit(120s)
-  tab = open_game(is_phone: true)
+  tab = open_game(:phone)
   tab.tap("Conker the stoat")
   expect not tab.overflows_horizontally(css("html"))
 }

@@ -3,7 +3,7 @@ import test_tabs { css, wait }
 import ./night/snowfield
 import ./rules/grid { Heading, Print }
 import ./tests/helpers/snow { board, hover_at, ink_at, pixel_of }
-import ./tests/helpers/visitor { begin_match, open_game, settle, undo }
+import ./tests/helpers/visitor { begin_match, open_game, row_for, settle, undo }
 
 with test_tabs
 
@@ -77,7 +77,7 @@ test "an undo lifts its prints as the animal reaches them" {
   tab = open_game()
   tab.set_frame_rate(10)
   tab.click("Ember the fox")
-  tab.click(css(".route", text: "Back west, 3 strides"))
+  tab.click(row_for("Back west, 3 strides"))
   wait(400ms)
   expect ink_at(tab, -1.56, 1.03) == :russet
   wait(500ms)

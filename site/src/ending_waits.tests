@@ -1,21 +1,17 @@
 // The ending's buttons ignore a press that may have been meant for whatever was there before.
-import test_tabs { BrowserTab, becomes_true, css, wait }
+import test_tabs { BrowserTab, css, wait }
 import ./tests/helpers/examples { Example }
-import ./tests/helpers/pressing {
-  Pointer, expect_ignored, lift, middle_of, press_at, put_down, snapshot,
+import ./tests/helpers/pressing { expect_ignored, lift, middle_of, press_at, put_down, snapshot }
+import ./tests/helpers/visitor {
+  Device, await_the_ending, calm, resume, save_elsewhere, settle, take_in,
 }
-import ./tests/helpers/visitor { calm, open_for, save_elsewhere, settle, take_in }
 
 with test_tabs
 
 type Arrival = last_undo | another_tab | reload | after_a_replay | after_looking | after_a_dialog
 
-fn await_the_ending(tab: BrowserTab) {
-  expect becomes_true(5s, () => tab.count(css(".ending")) == 1)
-}
-
-fn open_at_the_ending(pointer: Pointer) -> BrowserTab {
-  tab = open_for(pointer, saved: Example.cub_wins.played().saved_text())
+fn open_at_the_ending(device: Device) -> BrowserTab {
+  tab = resume(Example.cub_wins.played(), device)
   calm(tab)
   await_the_ending(tab)
   take_in()
@@ -60,34 +56,34 @@ fn bring_back(tab: BrowserTab, arrival: Arrival) {
 
 test "however the ending appears, its buttons ignore a press that begins in the next 0.8 seconds" {
   set_time_limit(240s)
-  pointer = each(Pointer.all)
-  tab = open_at_the_ending(pointer)
+  device = each(Device.all)
+  tab = open_at_the_ending(device)
   for arrival in Arrival.all {
     bring_back(tab, arrival)
-    expect_ignored(tab, pointer, buttons(tab))
+    expect_ignored(tab, device, buttons(tab))
   }
 }
 
 test "a stray press on the card's words leaves the focus where it was" {
   set_time_limit(120s)
-  tab = open_at_the_ending(:mouse)
+  tab = open_at_the_ending(:desktop)
   bring_back(tab, :another_tab)
   expect tab.is_focused("Play it forward")
-  expect_ignored(tab, :mouse, [middle_of(tab.bounding_box(css(".ending h2")))])
+  expect_ignored(tab, :desktop, [middle_of(tab.bounding_box(css(".ending h2")))])
 }
 
 test "they ignore a press that began before it appeared" {
   set_time_limit(240s)
-  pointer = each(Pointer.all)
-  tab = open_at_the_ending(pointer)
+  device = each(Device.all)
+  tab = open_at_the_ending(device)
   for place in buttons(tab) {
     save_elsewhere(tab, Example.cub_wins.played().without_last())
     settle()
-    put_down(tab, pointer, place)
+    put_down(tab, device, place)
     await_the_ending(tab)
     wait(1s)
     untouched = snapshot(tab)
-    lift(tab, pointer)
+    lift(tab, device)
     settle()
     expect snapshot(tab) == untouched
   }
@@ -95,11 +91,11 @@ test "they ignore a press that began before it appeared" {
 
 test "each of them takes a press that begins any later, and a key at once" {
   set_time_limit(240s)
-  tab = open_at_the_ending(:mouse)
+  tab = open_at_the_ending(:desktop)
   for place in buttons(tab) {
     bring_back(tab, :another_tab)
     take_in()
-    press_at(tab, :mouse, place)
+    press_at(tab, :desktop, place)
     expect tab.count(css(".ending")) == 0
   }
 

@@ -8,7 +8,7 @@ import ./tests/helpers/examples { Example }
 import ./tests/helpers/matches { Match, random_match }
 import ./tests/helpers/snow { Ink, ink_at }
 import ./tests/helpers/visitor {
-  begin_match, calm, open_for, open_game, play_out, resume, settle, status, story, take_in, undo,
+  begin_match, calm, open_game, play_out, resume, row_for, settle, status, story, take_in, undo,
 }
 
 with test_tabs
@@ -22,7 +22,7 @@ test "a match is played to a win, and only then can its history be seen" {
   for move in reverse Example.russet_wins.played().duel.undone {
     expect not tab.is_visible("See what really happened")
     tab.click(words.full_name(move.animal))
-    tab.click(css(".route", text: words.route(move)))
+    tab.click(row_for(words.route(move)))
     wait(450ms)
   }
 
@@ -156,7 +156,7 @@ test "the ending fits the field in windows of every shape" {
 test "the ending fits a phone, either way up" {
   set_time_limit(120s)
   assists = Assists { take_backs: 100, hints: 100 }
-  tab = resume(Match { ..Example.russet_wins.played(), assists }, is_phone: true)
+  tab = resume(Match { ..Example.russet_wins.played(), assists }, :phone)
   calm(tab)
   for width in [320, 330, 360, 390, 490, 521, 568, 701, 740, 844] {
     tab.resize(width, if width > 560 { 360 } else { 700 })
@@ -238,7 +238,7 @@ test "a long story scrolls to the undo that's looked at, and back to its top aft
 
 test "the panel says why a picked animal has no undo, or else how it goes" {
   set_time_limit(120s)
-  tab = open_for(:mouse)
+  tab = open_game()
   calm(tab)
   play_out(tab, Example.silver_truer.played().without_last())
   for (animal, situation, undos) in [
@@ -257,7 +257,7 @@ test "the panel says why a picked animal has no undo, or else how it goes" {
 
 test "at dawn, “Play” starts a replay again, and “Done” returns to the result" {
   set_time_limit(120s)
-  tab = open_for(:mouse)
+  tab = open_game()
   calm(tab)
   play_out(tab, Example.silver_truer.played())
   take_in()

@@ -1,45 +1,40 @@
 // Presses on undos that come as the undos change. In a test, a hint takes 10 ms.
 import test_tabs { BrowserTab, css, wait }
-import ./tests/helpers/matches { match_of }
-import ./tests/helpers/pressing { Pointer, expect_ignored, lift, middle_of, press_at, put_down }
+import ./tests/helpers/matches { Match, match_of }
+import ./tests/helpers/pressing { expect_ignored, lift, middle_of, press_at, put_down }
 import ./tests/helpers/snow { board, hover_at, pixel_of }
-import ./tests/helpers/visitor { begin_match, calm, open_for, story, take_in }
+import ./tests/helpers/visitor {
+  Device, begin_match, calm, has_counts, previewed, resume, row_for, story, take_in,
+}
 
 with test_tabs
 
 // On this field, the first hint is for Ember.
-fn open_match(pointer: Pointer) -> BrowserTab {
-  tab = open_for(pointer, saved: match_of(6190, none, []).saved_text())
-  calm(tab)
-  tab
-}
-
-fn row_for(route: Str) -> Text { css(".route", text: route) }
+fn new_match() -> Match { match_of(6190, none, []) }
 
 fn only_shows_the_hint(tab: BrowserTab) -> Bool {
-  story(tab).is_empty()
-    and tab.texts(css(".offers h2, .previewed .route"))
-      == ["Ember the fox", "Back south-west, 3 strides"]
+  story(tab).is_empty() and previewed(tab) == ["Ember the fox", "Back south-west, 3 strides"]
 }
 
 test "a hint that comes during a click, or just before it, doesn't turn it into another undo" {
   set_time_limit(120s)
-  tab = open_match(:mouse)
+  tab = resume(new_match())
+  calm(tab)
   tab.click("Conker the stoat")
   place = middle_of(tab.bounding_box(row_for("Back west")))
   tab.click("Hint")
-  put_down(tab, :mouse, place)
+  put_down(tab, :desktop, place)
   wait(15ms)
-  lift(tab, :mouse)
+  lift(tab, :desktop)
   expect only_shows_the_hint(tab)
   wait(100ms)
-  press_at(tab, :mouse, place)
+  press_at(tab, :desktop, place)
   wait(2s)
   expect only_shows_the_hint(tab)
 
   tab.click(row_for("Back south-west, 3 strides"))
   expect story(tab) == ["Ember trotted 3 strides."]
-  expect tab.stored(:local, "match")?.contains(`"take_backs":0,"hints":1,`) == true
+  expect has_counts(tab, 0, 1)
 
   begin_match(tab, "friend", 6190)
   tab.click("Conker the stoat")
@@ -72,21 +67,23 @@ fn scroll_to(tab: BrowserTab, form: Form) {
 
 test "each time a hint is shown, every undo ignores a press that begins in the next 0.8 seconds" {
   set_time_limit(240s)
-  pointer = each(Pointer.all)
-  tab = open_match(pointer)
+  device = each(Device.all)
+  tab = resume(new_match(), device)
+  calm(tab)
   for form in Form.all {
     tab.press("?")
     wait(10ms)
     scroll_to(tab, form)
-    expect_ignored(tab, pointer, embers_undos(tab, form))
+    expect_ignored(tab, device, embers_undos(tab, form))
     expect only_shows_the_hint(tab)
   }
 }
 
 test "whatever changes during a press on an undo, it makes no other" {
   set_time_limit(240s)
-  pointer = each(Pointer.all)
-  tab = open_match(pointer)
+  device = each(Device.all)
+  tab = resume(new_match(), device)
+  calm(tab)
   for form in Form.all {
     // These pick Ember, ask for a hint with Ember picked, and ask for one with Conker picked.
     for (before, during) in [("s", "f"), ("f", "?"), ("s", "?")] {
@@ -98,10 +95,10 @@ test "whatever changes during a press on an undo, it makes no other" {
         embers_undos(tab, form)[0]
       }
 
-      put_down(tab, pointer, place)
+      put_down(tab, device, place)
       tab.press(during)
       wait(1s)
-      lift(tab, pointer)
+      lift(tab, device)
       expect if during == "?" { only_shows_the_hint(tab) } else { story(tab).is_empty() }
     }
   }
@@ -109,11 +106,12 @@ test "whatever changes during a press on an undo, it makes no other" {
 
 test "nor does a click that slides to another marker, or Enter on a row that a hint has replaced" {
   set_time_limit(120s)
-  tab = open_match(:mouse)
+  tab = resume(new_match())
+  calm(tab)
   tab.press("f")
-  put_down(tab, :mouse, place_of(tab, 1.0, 1.0))
+  put_down(tab, :desktop, place_of(tab, 1.0, 1.0))
   hover_at(tab, 2.0, 1.0)
-  lift(tab, :mouse)
+  lift(tab, :desktop)
   expect story(tab).is_empty()
 
   tab.press("s")
@@ -126,7 +124,8 @@ test "nor does a click that slides to another marker, or Enter on a row that a h
 
 test "after the wait, one click makes an undo, even if the mouse came to its marker meanwhile" {
   set_time_limit(120s)
-  tab = open_match(:mouse)
+  tab = resume(new_match())
+  calm(tab)
   tab.press("?")
   wait(10ms)
   hover_at(tab, 2.0, 1.0)

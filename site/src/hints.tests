@@ -5,22 +5,16 @@ import ./state/contest { Assists }
 import ./tests/helpers/examples { Example }
 import ./tests/helpers/matches { Match, match_of }
 import ./tests/helpers/visitor {
-  begin_match, calm, has_story_of, open_game, resume, save_elsewhere, settle, standing, status,
-  story, take_in, undo,
+  begin_match, calm, has_counts, has_story_of, open_game, previewed, resume, row_for,
+  save_elsewhere, saved_match, settle, standing, status, story, take_in, undo,
 }
 
 with test_tabs
-
-fn previewed(tab: BrowserTab) -> List<Text> { tab.texts(css(".offers h2, .previewed .route")) }
 
 fn hint(tab: BrowserTab) -> List<Text> {
   tab.click("Hint")
   wait(50ms)
   previewed(tab)
-}
-
-fn has_counts(tab: BrowserTab, take_backs: Int, hints: Int) -> Bool {
-  tab.stored(:local, "match")?.contains("\"take_backs\":{take_backs},\"hints\":{hints},") == true
 }
 
 test "on snowfield 45, a hint finds a better undo than the one that's played from" {
@@ -67,13 +61,13 @@ test "on snowfield 39, a hint is the Elder's whoever the rival is, and outlasts 
 
   // The mouse is at rest where another undo will be listed.
   tab.click("Conker the stoat")
-  tab.hover(css(".route", text: "Back south-west"))
+  tab.hover(row_for("Back south-west"))
   tab.press("escape")
   tab.press("?")
   wait(1s)
   expect previewed(tab) == expected and tab.is_visible("The Elder would choose this.")
 
-  tab.hover(css(".route", text: "Back west, north-west"))
+  tab.hover(row_for("Back west, north-west"))
   expect previewed(tab) == ["Conker the stoat", "Back west, north-west"]
   tab.hover("Ember the fox")
   tab.hover(css("h1"))
@@ -127,7 +121,7 @@ test "there's no hint while an undo is shown, or on the computer's turn" {
   calm(tab)
   expect tab.is_enabled("Hint")
   tab.click("Ember the fox")
-  tab.click(css(".route", text: "Back west, 3 strides"))
+  tab.click(row_for("Back west, 3 strides"))
   for doing in ["Ember walks back…", "Silver is reading the tracks…"] {
     expect status(tab) == doing and tab.is_disabled("Hint")
     tab.press("?")
@@ -142,7 +136,8 @@ test "a hint that's overtaken is neither shown nor counted" {
   calm(tab)
   tab.press("?")
   expect status(tab) == "Silver's turn. Working out a hint…"
-  match each("take back", "undo", "look back", "new match") {
+  overtaker = each("take back", "undo", "look back", "new match")
+  match overtaker {
     "take back" => tab.press("backspace")
     "undo" => for key in ["f", "1", "1"] { tab.press(key) }
     "look back" => {
@@ -154,7 +149,7 @@ test "a hint that's overtaken is neither shown nor counted" {
 
   wait(1s)
   expect previewed(tab).is_empty() and status(tab).ends_with("Pick a ringed animal.")
-  expect tab.stored(:local, "match")?.contains(`"hints":0`) == true
+  expect has_counts(tab, Int(overtaker == "take back"), 0)
 }
 
 test "a hint counts once across reloads and tabs, and doesn't interrupt another tab" {
@@ -189,5 +184,5 @@ test "a tab that missed a save lowers no count, by a hint or a take-back" {
   save_elsewhere(tab, newer, is_heard: false)
   tab.press(each("?", "backspace"))
   settle()
-  expect tab.stored(:local, "match") == newer.saved_text() and has_story_of(tab, played)
+  expect saved_match(tab) == newer.saved_text() and has_story_of(tab, played)
 }

@@ -2,26 +2,23 @@
 import test_tabs { BrowserTab, becomes_true, css, wait }
 import ./tests/helpers/examples { Example }
 import ./tests/helpers/matches { Match, match_of }
-import ./tests/helpers/pressing { Pointer, lift, middle_of, press_at, put_down }
+import ./tests/helpers/pressing { lift, middle_of, press_at, put_down }
 import ./tests/helpers/visitor {
-  calm, has_story_of, open_for, play_out, save_elsewhere, settle, standing, status, story, take_in,
+  Device, await_the_ending, calm, has_story_of, marked, open_game, play_out, save_elsewhere,
+  saved_match, settle, standing, status, story, take_in,
 }
 
 with test_tabs
 
 // The ending will have "Fresh snow" here on a desktop, and "Rematch" on a phone.
-table embers_place(pointer: Pointer) -> (F64, F64) {
-  :mouse  => (535.0, 535.0)
-  :finger => (235.0, 292.0)
+table embers_place(device: Device) -> (F64, F64) {
+  :desktop => (535.0, 535.0)
+  :phone   => (235.0, 292.0)
 }
 
 fn reach_the_last_undo(tab: BrowserTab, finished: Match) {
   save_elsewhere(tab, finished.without_last())
   expect becomes_true(5s, () => status(tab) == "Pearl walks back…")
-}
-
-fn reach_the_ending(tab: BrowserTab) {
-  expect becomes_true(5s, () => tab.count(css(".ending")) == 1)
 }
 
 fn shows_the_loss(tab: BrowserTab, finished: Match) -> Bool {
@@ -33,14 +30,14 @@ fn shows_the_loss(tab: BrowserTab, finished: Match) -> Bool {
 
 test "a press on Ember as the ending appears keeps the match" {
   set_time_limit(240s)
-  pointer = each(Pointer.all)
-  (tab, finished) = (open_for(pointer), Example.elder_wins.played())
+  device = each(Device.all)
+  (tab, finished) = (open_game(device), Example.elder_wins.played())
   for (delay, is_still) in [(0ms, false), (100ms, true), (300ms, true)] {
     tab.set_reduced_motion(is_still)
     reach_the_last_undo(tab, finished)
-    reach_the_ending(tab)
+    await_the_ending(tab)
     wait(delay)
-    press_at(tab, pointer, embers_place(pointer))
+    press_at(tab, device, embers_place(device))
     settle()
     expect shows_the_loss(tab, finished)
   }
@@ -52,13 +49,13 @@ test "a press on Ember as the ending appears keeps the match" {
 
 test "a press that's held from then on keeps it too, and a later one works" {
   set_time_limit(240s)
-  (tab, finished) = (open_for(:mouse), Example.elder_wins.played())
+  (tab, finished) = (open_game(), Example.elder_wins.played())
   reach_the_last_undo(tab, finished)
-  reach_the_ending(tab)
+  await_the_ending(tab)
   wait(100ms)
-  put_down(tab, :mouse, embers_place(:mouse))
+  put_down(tab, :desktop, embers_place(:desktop))
   wait(2s)
-  lift(tab, :mouse)
+  lift(tab, :desktop)
   settle()
   expect shows_the_loss(tab, finished)
 
@@ -68,22 +65,21 @@ test "a press that's held from then on keeps it too, and a later one works" {
 }
 
 fn shows_the_story(tab: BrowserTab) -> Bool {
-  marked =
-    tab.texts(css(".story button")).reversed().map(line => line.ends_with("Really happened."))
   tab.count(css(`.roster [aria-pressed="true"]`)) == 0
     and tab.is_visible("The story so far")
-    and marked == List.filled_by(12, i => [1, 2, 3, 4, 7, 8, 10].has(i + 1))
+    and story(tab).size == 12
+    and marked(tab) == [1, 2, 3, 4, 7, 8, 10]
 }
 
 test "an animal that's picked during the last undo is let go when the match ends" {
   set_time_limit(240s)
-  pointer = each(Pointer.all)
-  tab = open_for(pointer)
+  device = each(Device.all)
+  tab = open_game(device)
   calm(tab)
   reach_the_last_undo(tab, Example.elder_wins.played())
-  press_at(tab, pointer, embers_place(pointer))
+  press_at(tab, device, embers_place(device))
   expect tab.texts(css(".offers h2")) == ["Ember the fox"]
-  reach_the_ending(tab)
+  await_the_ending(tab)
   expect shows_the_story(tab)
 
   take_in()
@@ -99,7 +95,7 @@ test "an animal that's picked during the last undo is let go when the match ends
 
 test "a finished match shows its story, whatever is pressed during its last undo" {
   set_time_limit(240s)
-  (tab, finished) = (open_for(:mouse), Example.elder_wins.played())
+  (tab, finished) = (open_game(), Example.elder_wins.played())
   calm(tab)
   for round in 0..6 {
     reach_the_last_undo(tab, finished)
@@ -110,13 +106,13 @@ test "a finished match shows its story, whatever is pressed during its last undo
       3 => for target in [css("#line-3"), "Ember the fox", "Back to now"] { tab.click(target) }
       4 => for target in [css("#line-3"), "Back to now", "Rime the stoat"] { tab.click(target) }
       else => {
-        put_down(tab, :mouse, middle_of(tab.bounding_box("Conker the stoat")))
-        reach_the_ending(tab)
-        lift(tab, :mouse)
+        put_down(tab, :desktop, middle_of(tab.bounding_box("Conker the stoat")))
+        await_the_ending(tab)
+        lift(tab, :desktop)
       }
     }
 
-    reach_the_ending(tab)
+    await_the_ending(tab)
     expect shows_the_story(tab)
   }
 }
@@ -125,26 +121,26 @@ fn silvers_player(tab: BrowserTab) -> Text { tab.texts(css(".roster.silver heade
 
 test "“New match” starts from the present rival, and Escape drops the one that's chosen there" {
   set_time_limit(240s)
-  tab = open_for(:mouse)
+  tab = open_game()
   calm(tab)
   play_out(tab, Example.elder_wins.played())
   expect tab.is_visible("Silver wins")
-  saved = tab.stored(:local, "match")
+  saved = saved_match(tab)
   tab.click("New match")
   expect tab.is_visible("A new match") and tab.is_checked(css("#elder"))
   tab.click(css("#cub"))
   tab.press("escape")
   expect not tab.is_visible("A new match") and silvers_player(tab) == "The Elder"
-  expect tab.stored(:local, "match") == saved
+  expect saved_match(tab) == saved
 }
 
 test "“Rematch” keeps the field and the rival, and “Fresh snow” keeps just the rival" {
   set_time_limit(240s)
-  (tab, finished) = (open_for(:mouse), Example.elder_wins.played())
+  (tab, finished) = (open_game(), Example.elder_wins.played())
   calm(tab)
   for (button, keeps_the_field) in [("Rematch", true), ("Fresh snow", false)] {
     save_elsewhere(tab, finished)
-    reach_the_ending(tab)
+    await_the_ending(tab)
     take_in()
     tab.click(button)
     settle()

@@ -3,7 +3,8 @@ import test_tabs { BrowserTab, css, wait }
 import ./tests/helpers/examples { Example }
 import ./tests/helpers/snow { Ink, board, ink_at, picture, pixel_of }
 import ./tests/helpers/visitor {
-  calm, has_story_of, open_game, resume, settle, standing, status, story, take_in,
+  calm, has_counts, has_story_of, open_game, resume, row_for, saved_match, settle, standing, status,
+  story, take_in,
 }
 
 with test_tabs
@@ -54,7 +55,7 @@ test "a line shows the scene before its undo, and looking changes nothing" {
   tab = resume(Example.tracker_cuts_off.played())
   tab.set_reduced_motion(true)
   settle()
-  (now, saved) = (picture(tab), tab.stored(:local, "match"))
+  (now, saved) = (picture(tab), saved_match(tab))
   tab.click(line(3))
   settle()
   expect status(tab) == "Undo 2 of 4" and route(tab) == "Back north-east, west"
@@ -69,7 +70,7 @@ test "a line shows the scene before its undo, and looking changes nothing" {
   settle()
   expect standing(tab, :ember) == "cut off" and standing(tab, :hazel) == "cut off"
   expect status(tab) == "Your turn. Pick a ringed animal."
-  expect picture(tab) == now and tab.stored(:local, "match") == saved
+  expect picture(tab) == now and saved_match(tab) == saved
 }
 
 test "the arrows step through the undos, and stop at the ends" {
@@ -122,7 +123,7 @@ test "playing from a person's undo is one take-back, however many undos it drops
   take_in()
   tab.click("Play from here")
   expect story(tab).size == left and status(tab) == "Your turn. Pick a ringed animal."
-  expect tab.stored(:local, "match")?.contains(`"take_backs":1`) == true
+  expect has_counts(tab, 1, 0)
 }
 
 test "looking back ends when the computer answers, in each tab" {
@@ -131,7 +132,7 @@ test "looking back ends when the computer answers, in each tab" {
   for tab in tabs { calm(tab) }
 
   tabs[0].click("Ember the fox")
-  tabs[0].click(css(".route", text: "Back west, 3 strides"))
+  tabs[0].click(row_for("Back west, 3 strides"))
   wait(100ms)
   for tab in tabs { tab.click(line(1)) }
 

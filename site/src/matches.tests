@@ -1,7 +1,7 @@
 // Starting, interrupting and resuming a match.
 import test_tabs { css, wait }
 import ./tests/helpers/old_saves
-import ./tests/helpers/visitor { begin_match, open_for, open_game, status, story, undo }
+import ./tests/helpers/visitor { begin_match, open_game, row_for, status, story, undo }
 
 with test_tabs
 
@@ -32,7 +32,7 @@ test "a new match drops an undo that's being shown, or the computer's reply" {
   set_time_limit(120s)
   tab = open_game()
   tab.click("Ember the fox")
-  tab.click(css(".route", text: "Back west, 3 strides"))
+  tab.click(row_for("Back west, 3 strides"))
   wait(each(300ms, 1400ms))
   begin_match(tab, "cub", 1)
   expect status(tab) == "Your turn. Pick a ringed animal."
@@ -111,11 +111,11 @@ test "clicking at random never breaks the page" {
 
 test "the status line says what to do next, and an animal's button lets go of it again" {
   set_time_limit(120s)
-  tab = open_for(:mouse)
+  tab = open_game()
   begin_match(tab, "friend", 1)
   tab.click("Ember the fox")
   expect status(tab) == "Russet's turn. Choose where it came from."
-  tab.hover(css(".route", text: "Back west, 2 strides"))
+  tab.hover(row_for("Back west, 2 strides"))
   expect status(tab) == "Russet's turn. Press that marker to go."
   tab.click("Ember the fox")
   expect status(tab) == "Russet's turn. Pick a ringed animal."
@@ -124,11 +124,11 @@ test "the status line says what to do next, and an animal's button lets go of it
 
 test "while a pounce is undone, the status line says who is back" {
   set_time_limit(120s)
-  tab = open_for(:mouse)
+  tab = open_game()
   begin_match(tab, "friend", 1)
   undo(tab, "Ember the fox", "Back west, 3 strides")
   tab.click("Slate the fox")
-  tab.click(css(".route", text: "Leap south-east"))
+  tab.click(row_for("Leap south-east"))
   wait(500ms)
   expect status(tab) == "Slate undoes a pounce. Bracken is back!"
   wait(1s)
@@ -137,7 +137,7 @@ test "while a pounce is undone, the status line says who is back" {
 
 test "a saved match whose text is cut short gives way to the first field" {
   set_time_limit(120s)
-  tab = open_for(:mouse, saved: `{"setup":{"field":28,"ri`)
+  tab = open_game(saved: `{"setup":{"field":28,"ri`)
   expect tab.is_visible("Snowfield 1") and tab.is_visible("The Tracker")
   expect status(tab) == "Your turn. Pick a ringed animal."
 }

@@ -10,7 +10,7 @@ import ./rules/scene { Move }
 import ./search/forecast { Forecast, forecasts }
 import ./views/words
 import ./tests/helpers/matches { random_match }
-import ./tests/helpers/visitor { resume }
+import ./tests/helpers/visitor { resume, row_for }
 
 fn choices_of(played: Duel, animal: Animal) -> List<Move> {
   played.choices().filter(move => move.animal == animal)
@@ -58,7 +58,7 @@ test "the page warns of every setback, and a cut-off animal is then shown as one
   played = random_match(none, it => cutting_offer(it) is not none)
   offer = cutting_offer(played.duel) else panic("the match was chosen to have one")
   standing = css("#standing-{offer.setbacks[0].animal.name}")
-  route = css(".route", text: words.route(offer.move))
+  route = row_for(words.route(offer.move))
 
   tab = resume(played)
   expect tab.has_text(standing, "to go")

@@ -3,7 +3,7 @@ import test_tabs { BrowserTab, css, wait }
 import ./tests/helpers/examples { Example }
 import ./tests/helpers/matches { Match, random_match }
 import ./tests/helpers/snow { board, pixel_of, tap_at }
-import ./tests/helpers/visitor { calm, open_game, resume, settle, status, story, take_in }
+import ./tests/helpers/visitor { Device, calm, open_game, resume, settle, status, story, take_in }
 
 with test_tabs
 
@@ -24,7 +24,7 @@ fn is_in_view(tab: BrowserTab, selector: Str, width: Int, height: Int) -> Bool {
 
 test "both buttons are in view with the snow, and stay in view as the page scrolls" {
   set_time_limit(120s)
-  tab = resume(long_match(), is_phone: true)
+  tab = resume(long_match(), :phone)
   calm(tab)
   for (width, height) in [(320, 568), (390, 800), (844, 390)] {
     tab.resize(width, height)
@@ -41,7 +41,7 @@ test "both buttons are in view with the snow, and stay in view as the page scrol
 
 test "a tap on a line brings the snow back into view, with the ways to go on" {
   set_time_limit(120s)
-  tab = resume(long_match(), is_phone: true)
+  tab = resume(long_match(), :phone)
   calm(tab)
   tab.resize(320, 568)
   for _ in 0..2 {
@@ -58,7 +58,7 @@ test "a tap on a line brings the snow back into view, with the ways to go on" {
 
 test "one tap on a hint's marker makes its undo" {
   set_time_limit(120s)
-  tab = resume(Example.tracker_cuts_off.played().without_last(2), is_phone: true)
+  tab = resume(Example.tracker_cuts_off.played().without_last(2), :phone)
   calm(tab)
   tab.tap("Hint")
   settle()
@@ -70,8 +70,8 @@ test "one tap on a hint's marker makes its undo" {
 
 test "on a phone, a stride ends in an arrowhead that points the way that it was walked" {
   set_time_limit(120s)
-  is_phone = each(true, false)
-  tab = open_game(is_phone)
+  device = each(Device.all)
+  tab = open_game(device)
 
   // Ember's trail runs east. These are a barb, and where one would be if the arrow were turned
   // round.
@@ -80,5 +80,5 @@ test "on a phone, a stride ends in an arrowhead that points the way that it was 
     tab.color_at(board(), x, y).a > 200
   })
 
-  expect inked == [is_phone, false]
+  expect inked == [device == :phone, false]
 }

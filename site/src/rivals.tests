@@ -1,12 +1,11 @@
 // The page's computer makes just the undos that its player picks from what's on the snow.
-import json
-import test_tabs { BrowserTab, becomes_true, css, wait }
+import test_tabs { BrowserTab, becomes_true, wait }
 import ./rules/duel { Duel }
 import ./rules/scene { Move }
 import ./search/opponent { Skill }
 import ./views/words
 import ./tests/helpers/matches { Match, match_of, random_match }
-import ./tests/helpers/visitor { begin_match, open_game, resume, story }
+import ./tests/helpers/visitor { begin_match, has_story_of, open_game, resume, row_for, story }
 
 with test_tabs
 
@@ -16,10 +15,9 @@ fn choice(played: Duel, skill: Skill) -> Move {
 
 fn is_silvers_turn(played: Duel) -> Bool { played.finish() is none and played.turn == :silver }
 
-// Several undos can have the same sentence, so this reads the saved match too.
+// Waits for the story to be as long as this match's.
 fn comes_to(tab: BrowserTab, played: Match) -> Bool {
-  becomes_true(10s, () => story(tab) == played.duel.undone.map(words.sentence))
-    and tab.stored(:local, "match")?.contains(json.encode(played.duel.undone)) == true
+  becomes_true(10s, () => story(tab).size == played.duel.undone.size) and has_story_of(tab, played)
 }
 
 test "the Cub and the Elder play by their own skills" {
@@ -67,7 +65,7 @@ test "the computer plays a whole match as its player would, and wins it" {
     if played.duel.turn == :russet {
       wait(450ms)
       tab.click(words.full_name(move.animal))
-      tab.click(css(".route", text: words.route(move)))
+      tab.click(row_for(words.route(move)))
     }
 
     expect played.duel.undo(move)

@@ -1,11 +1,12 @@
 // A browser keeps one match, however many tabs are open on it.
 import random
-import test_tabs { BrowserTab, becomes_true, css, wait }
+import test_tabs { BrowserTab, becomes_true, wait }
 import ./search/opponent
 import ./views/words
 import ./tests/helpers/matches { Match, match_of, random_match }
 import ./tests/helpers/visitor {
-  begin_match, calm, open_game, resume, save_elsewhere, settle, status, story, undo,
+  begin_match, calm, has_story_of, open_game, resume, row_for, save_elsewhere, saved_match, settle,
+  status, story, undo,
 }
 
 with test_tabs
@@ -28,9 +29,7 @@ test "a tab that was left open doesn't save over the undos that another has made
 }
 
 fn shows(tab: BrowserTab, played: Match) -> Bool {
-  becomes_true(5s, () => {
-    status(tab).contains("turn.") and story(tab) == played.duel.undone.map(words.sentence)
-  })
+  becomes_true(5s, () => { status(tab).contains("turn.") and has_story_of(tab, played) })
 }
 
 test "whichever tab is used, they all show the one match, and it's the one that's saved" {
@@ -53,7 +52,7 @@ test "whichever tab is used, they all show the one match, and it's the one that'
       else => {
         move = rng.choice(played.duel.choices()) else panic("no match is this short")
         tab.click(words.full_name(move.animal))
-        tab.click(css(".route", text: words.route(move)))
+        tab.click(row_for(words.route(move)))
         expect played.duel.undo(move)
         if rival is some(skill) and opponent.reply(played.duel.scene, skill) is some(reply) {
           expect played.duel.undo(reply.move)
@@ -62,7 +61,7 @@ test "whichever tab is used, they all show the one match, and it's the one that'
     }
 
     expect tabs.all(other => shows(other, played))
-    expect tab.stored(:local, "match") == played.saved_text()
+    expect saved_match(tab) == played.saved_text()
   }
 }
 
@@ -75,7 +74,7 @@ test "a tab that missed a save takes up that match, in place of its own next und
   if rival is none { undo(tab, "Ember the fox", "Back west") }
 
   expect shows(tab, newer)
-  expect tab.stored(:local, "match") == newer.saved_text()
+  expect saved_match(tab) == newer.saved_text()
 }
 
 test "a hidden tab leaves the computer's turn alone, and catches up when it's shown" {
@@ -86,7 +85,7 @@ test "a hidden tab leaves the computer's turn alone, and catches up when it's sh
   var played = random_match(:cub, it => it.undone.size == 1)
   save_elsewhere(tab, played)
   wait(3s)
-  expect tab.stored(:local, "match") == played.saved_text()
+  expect saved_match(tab) == played.saved_text()
 
   tab.show()
   expect played.duel.undo(

@@ -6,7 +6,8 @@ import ./tests/helpers/matches { Match, match_of }
 import ./tests/helpers/old_saves
 import ./tests/helpers/snow { picture }
 import ./tests/helpers/visitor {
-  begin_match, calm, has_story_of, open_game, resume, settle, standing, status, story, undo,
+  begin_match, calm, has_story_of, open_game, resume, row_for, saved_match, settle, standing,
+  status, story, undo,
 }
 
 with test_tabs
@@ -21,7 +22,7 @@ test "on snowfield 10, one take-back drops Silver's five in a row, during them o
   tab = resume(earlier)
   calm(tab)
   tab.click("Clove the hare")
-  tab.click(css(".route", text: "Back north-west, north-east"))
+  tab.click(row_for("Back north-west, north-east"))
   expect becomes_true(10s, () => story(tab).size == made)
   if made == 10 { wait(2s) }
 
@@ -57,9 +58,9 @@ test "on snowfield 125, Backspace drops one friend's undo at a time, and puts ba
 
   tab.press("backspace")
   expect has_story_of(tab, match_of(125, none, [])) and tab.is_disabled("Take back")
-  (screen, saved) = (tab.screen(), tab.stored(:local, "match"))
+  (screen, saved) = (tab.screen(), saved_match(tab))
   tab.press("backspace")
-  expect tab.screen() == screen and tab.stored(:local, "match") == saved
+  expect tab.screen() == screen and saved_match(tab) == saved
 }
 
 test "on snowfield 39, the Cub doesn't answer an undo that's taken back, until it's made again" {
@@ -69,7 +70,7 @@ test "on snowfield 39, the Cub doesn't answer an undo that's taken back, until i
   calm(tab)
   begin_match(tab, "cub", 39)
   tab.click("Conker the stoat")
-  tab.click(css(".route", text: "Back west, south-east"))
+  tab.click(row_for("Back west, south-east"))
   wait(pause)
   expect status(tab) == doing
   tab.click("Take back")
@@ -95,8 +96,7 @@ test "on snowfield 272, a take-back in an older program's match reaches both tab
   settle()
   opening = match_of(272, :cub, [])
   expect tabs.all(it => has_story_of(it, opening) and it.is_disabled("Take back"))
-  expect tab.stored(:local, "match")
-    == Match { ..opening, assists: Assists { take_backs: 1 } }.saved_text()
+  expect saved_match(tab) == Match { ..opening, assists: Assists { take_backs: 1 } }.saved_text()
 
   undo(tabs[1], "Conker the stoat", "Back south-west")
   answered = match_of(272, none, [
@@ -112,7 +112,7 @@ test "a take-back in one tab stops the answer that another is working out" {
   for it in tabs { calm(it) }
 
   tabs[0].click("Ember the fox")
-  tabs[0].click(css(".route", text: "Back west, 3 strides"))
+  tabs[0].click(row_for("Back west, 3 strides"))
   wait(450ms)
   expect tabs.all(it => status(it) == "Silver is reading the tracks…")
   tabs[each(0, 1)].click("Take back")

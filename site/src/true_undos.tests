@@ -5,23 +5,12 @@ import ./tests/helpers/examples { Example }
 import ./tests/helpers/matches { match_of }
 import ./tests/helpers/old_saves
 import ./tests/helpers/visitor {
-  calm, open_game, resume, save_elsewhere, settle, status, take_in, undo,
+  calm, marked, open_game, resume, save_elsewhere, settle, status, take_in, undo,
 }
 
 with test_tabs
 
-// `marked` has the numbers of the undos that really happened, from the first that was made.
 data Verdict { heading: Text, counts: Text, status: Text, marked: List<Int> }
-
-fn marked(tab: BrowserTab) -> List<Int> {
-  var numbers = List<Int>()
-  for i, line in tab.texts(css(".story button")).reversed() {
-    if line.ends_with(" Really happened.") { numbers.push(i + 1) }
-  }
-
-  expect tab.count(css(".true-undo")) == numbers.size
-  numbers
-}
 
 fn shown(tab: BrowserTab) -> Verdict {
   Verdict {
