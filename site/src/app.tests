@@ -1,7 +1,7 @@
 // On the first field, Ember stands at (0, 1), at the end of a straight trail from the west.
 import test_tabs { css, wait }
 import ./tests/helpers/snow { click_at, hover_at, ink_at, tap_at }
-import ./tests/helpers/visitor { open_game, row_for, settle, status, story, undo }
+import ./tests/helpers/visitor { open_game, row_for, settle, story }
 
 with test_tabs
 
@@ -80,21 +80,6 @@ test "a rival or a caught hare can be looked at, but not moved" {
   tab.click("Clove the hare")
   expect tab.is_visible("Comes back if Silver's fox or stoat undoes the pounce.")
   expect tab.count(css(".route")) == 0
-}
-
-test "the computer answers, and nobody can move for it meanwhile" {
-  set_time_limit(120s)
-  tab = open_game()
-  expect status(tab) == "Your turn. Pick a ringed animal."
-  undo(tab, "Ember the fox", "Back west, 3 strides")
-  expect status(tab) == "Silver is reading the tracks…"
-  tab.click("Rime the stoat")
-  expect tab.count(css(".route")) == 0
-
-  wait(3s)
-  expect status(tab) == "Your turn. Pick a ringed animal."
-  expect tab.texts(css(".story li"))[1..] == ["Ember trotted 3 strides.", "And then it was dawn."]
-  expect tab.count(css(".story .silver")) == 1
 }
 
 test "an undo can be made from the keyboard" {

@@ -140,11 +140,3 @@ test "looking back ends when the computer answers, in each tab" {
   wait(3s)
   expect tabs.all(tab => status(tab) == "Your turn. Pick a ringed animal." and story(tab).size == 2)
 }
-
-test "a double click on an undo doesn't go on to look back" {
-  set_time_limit(120s)
-  tab = resume(Example.tracker_cuts_off.played())
-  tab.click("Conker the stoat")
-  tab.double_click(css("li:nth-child(2) .route"))
-  expect story(tab).size == 5 and status(tab) == "Conker walks back…"
-}

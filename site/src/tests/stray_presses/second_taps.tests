@@ -1,9 +1,9 @@
 // A first press can bring a button that drops undos under the finger, in time for a second.
 import test_tabs { BrowserTab, css, wait }
-import ./tests/helpers/examples { Example }
-import ./tests/helpers/matches { Match }
-import ./tests/helpers/pressing { expect_ignored, lift, middle_of, press_at, put_down }
-import ./tests/helpers/visitor {
+import ../helpers/examples { Example }
+import ../helpers/matches { Match }
+import ../helpers/pressing { expect_ignored, lift, middle_of, press_at, put_down }
+import ../helpers/visitor {
   Device, calm, has_counts, has_story_of, resume, settle, status, story, take_in,
 }
 
@@ -107,4 +107,12 @@ test "in no window is a dialog's button over “Take back”" {
 
     tab.click(closer)
   }
+}
+
+test "a double click on an undo doesn't go on to look back" {
+  set_time_limit(120s)
+  tab = resume(Example.tracker_cuts_off.played())
+  tab.click("Conker the stoat")
+  tab.double_click(css("li:nth-child(2) .route"))
+  expect story(tab).size == 5 and status(tab) == "Conker walks back…"
 }

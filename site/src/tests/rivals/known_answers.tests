@@ -1,9 +1,9 @@
-// What each rival answers on real snowfields, in the page's own words.
-import ./night/snowfield
-import ./rules/duel { Duel }
-import ./search/opponent { Skill }
-import ./views/words
-import ./tests/helpers/matches { play }
+// What each rival answers in particular scenes, in the page's own words but with no page.
+import ../../night/snowfield
+import ../../rules/duel { Duel }
+import ../../search/opponent { Skill }
+import ../../views/words
+import ../helpers/matches { play }
 
 // Makes the rival's undo, and says what it was.
 fn answer(edit played: Duel, skill: Skill) -> Text {

@@ -1,14 +1,14 @@
 // Slow, plain versions of the Cub and the Tracker, which know only the words on the page.
 import random
-import ./night/snowfield
-import ./rules/animals { Animal, Side }
-import ./rules/backward { before }
-import ./rules/duel { Duel }
-import ./rules/readings { undos }
-import ./rules/scene { Move, Scene }
-import ./search/forecast { forecasts }
-import ./search/opponent { Skill }
-import ./views/words
+import ../../night/snowfield
+import ../../rules/animals { Animal, Side }
+import ../../rules/backward { before }
+import ../../rules/duel { Duel }
+import ../../rules/readings { undos }
+import ../../rules/scene { Move, Scene }
+import ../../search/forecast { forecasts }
+import ../../search/opponent { Skill }
+import ../../views/words
 
 fn first_best(moves: [Move], merit: fn(Move) -> Int) -> Move {
   merits = moves.map(move => merit(move))

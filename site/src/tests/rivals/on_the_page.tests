@@ -1,13 +1,30 @@
 // The page's computer makes just the undos that its player picks from what's on the snow.
-import test_tabs { BrowserTab, becomes_true, wait }
-import ./rules/duel { Duel }
-import ./rules/scene { Move }
-import ./search/opponent { Skill }
-import ./views/words
-import ./tests/helpers/matches { Match, match_of, random_match }
-import ./tests/helpers/visitor { begin_match, has_story_of, open_game, resume, row_for, story }
+import test_tabs { BrowserTab, becomes_true, css, wait }
+import ../../rules/duel { Duel }
+import ../../rules/scene { Move }
+import ../../search/opponent { Skill }
+import ../../views/words
+import ../helpers/matches { Match, match_of, random_match }
+import ../helpers/visitor {
+  begin_match, has_story_of, open_game, resume, row_for, status, story, undo,
+}
 
 with test_tabs
+
+test "the computer answers, and nobody can move for it meanwhile" {
+  set_time_limit(120s)
+  tab = open_game()
+  expect status(tab) == "Your turn. Pick a ringed animal."
+  undo(tab, "Ember the fox", "Back west, 3 strides")
+  expect status(tab) == "Silver is reading the tracks…"
+  tab.click("Rime the stoat")
+  expect tab.count(css(".route")) == 0
+
+  wait(3s)
+  expect status(tab) == "Your turn. Pick a ringed animal."
+  expect tab.texts(css(".story li"))[1..] == ["Ember trotted 3 strides.", "And then it was dawn."]
+  expect tab.count(css(".story .silver")) == 1
+}
 
 fn choice(played: Duel, skill: Skill) -> Move {
   opponent.choose(played.scene, :silver, skill.turns_ahead) else panic("Silver has an undo")

@@ -1,9 +1,9 @@
 // Presses on undos that come as the undos change. In a test, a hint takes 10 ms.
 import test_tabs { BrowserTab, css, wait }
-import ./tests/helpers/matches { Match, match_of }
-import ./tests/helpers/pressing { expect_ignored, lift, middle_of, press_at, put_down }
-import ./tests/helpers/snow { board, hover_at, pixel_of }
-import ./tests/helpers/visitor {
+import ../helpers/matches { Match, match_of }
+import ../helpers/pressing { expect_ignored, lift, middle_of, press_at, put_down }
+import ../helpers/snow { board, hover_at, pixel_of }
+import ../helpers/visitor {
   Device, begin_match, calm, has_counts, previewed, resume, row_for, story, take_in,
 }
 

@@ -1,8 +1,8 @@
 // The ending's buttons ignore a press that may have been meant for whatever was there before.
 import test_tabs { BrowserTab, css, wait }
-import ./tests/helpers/examples { Example }
-import ./tests/helpers/pressing { expect_ignored, lift, middle_of, press_at, put_down, snapshot }
-import ./tests/helpers/visitor {
+import ../helpers/examples { Example }
+import ../helpers/pressing { expect_ignored, lift, middle_of, press_at, put_down, snapshot }
+import ../helpers/visitor {
   Device, await_the_ending, calm, resume, save_elsewhere, settle, take_in,
 }
 
