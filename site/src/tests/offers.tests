@@ -1,16 +1,17 @@
 // The proofs stop at a match's choices and their forecasts. These follow them on to the page.
 import random
-import test_tabs { css }
-import ./night/snowfield
-import ./picture/layout
-import ./picture/targets { marker_of, target_at }
-import ./rules/animals { Animal }
-import ./rules/duel { Duel }
-import ./rules/scene { Move }
-import ./search/forecast { Forecast, forecasts }
-import ./views/words
-import ./tests/helpers/matches { random_match }
-import ./tests/helpers/visitor { resume, row_for }
+import test_tabs { BrowserTab, css }
+import ../night/snowfield
+import ../picture/layout
+import ../picture/targets { marker_of, target_at }
+import ../rules/animals { Animal }
+import ../rules/duel { Duel }
+import ../rules/scene { Move }
+import ../search/forecast { Forecast, forecasts }
+import ../views/words
+import ./helpers/examples { Example }
+import ./helpers/matches { random_match }
+import ./helpers/visitor { begin_match, calm, open_game, play_out, resume, row_for, story }
 
 fn choices_of(played: Duel, animal: Animal) -> List<Move> {
   played.choices().filter(move => move.animal == animal)
@@ -67,4 +68,55 @@ test "the page warns of every setback, and a cut-off animal is then shown as one
   expect tab.texts(css(".previewed .setback")) == offer.setbacks.map(words.setback)
   tab.click(route)
   expect tab.texts(standing) == ["cut off"]
+}
+
+test "the panel says why a picked animal has no undo, or else how it goes" with test_tabs {
+  set_time_limit(120s)
+  tab = open_game()
+  calm(tab)
+  play_out(tab, Example.silver_truer.played().without_last())
+  for (animal, situation, undos) in [
+    ("Hazel the hare", "Safe in the den.", 0),
+    (
+      "Ember the fox",
+      "Trots one to three strides, in a straight line. No such way leads here now.",
+      0,
+    ),
+    ("Conker the stoat", "Weaves one to three strides, turning at every spot.", 4),
+  ] {
+    tab.click(animal)
+    expect tab.texts(css(".offers p")) == [situation] and tab.count(css(".route")) == undos
+  }
+}
+
+// On snowfield 51, Conker opens with twenty undos.
+fn with_conker_picked() -> BrowserTab {
+  tab = open_game()
+  tab.set_frame_rate(1)
+  begin_match(tab, "friend", 51)
+  tab.click("Conker the stoat")
+  tab
+}
+
+fn type_label(tab: BrowserTab, label: Str) {
+  for key in label.lower_ascii().chars { tab.press("{key}") }
+}
+
+test "typing the eleventh marker's label makes that undo, and not the first" with test_tabs {
+  set_time_limit(120s)
+  tab = with_conker_picked()
+  tab.focus(css(".offers li:nth-child(11) button"))
+  type_label(tab, tab.texts(css(".previewed .marker"))[0])
+  expect story(tab) == ["Conker wove 3 strides."]
+}
+
+test "each marker's label, once typed, shows that undo and makes none" with test_tabs {
+  set_time_limit(120s)
+  tab = with_conker_picked()
+  (labels, routes) = (tab.texts(css(".marker")), tab.texts(css(".route")))
+  expect labels.size == 20
+  for i, label in labels {
+    type_label(tab, label)
+    expect tab.texts(css(".previewed .route")) == [routes[i]]
+  }
 }

@@ -1,8 +1,8 @@
 // What the story says of each undo, and looking back at one.
 import test_tabs { BrowserTab, css, wait }
-import ./tests/helpers/examples { Example }
-import ./tests/helpers/snow { Ink, board, ink_at, picture, pixel_of }
-import ./tests/helpers/visitor {
+import ./helpers/examples { Example }
+import ./helpers/snow { Ink, board, ink_at, picture, pixel_of }
+import ./helpers/visitor {
   calm, has_counts, has_story_of, open_game, resume, row_for, saved_match, settle, standing, status,
   story, take_in,
 }
@@ -139,4 +139,37 @@ test "looking back ends when the computer answers, in each tab" {
   expect tabs.all(tab => status(tab) == "Undo 1 of 1")
   wait(3s)
   expect tabs.all(tab => status(tab) == "Your turn. Pick a ringed animal." and story(tab).size == 2)
+}
+
+test "the ending is out of the way while looking back, and a friend's undo can be played from" {
+  set_time_limit(120s)
+  tab = resume(Example.russet_wins.played())
+  second_line = css(".story li:nth-child(2) button")
+  tab.click(second_line)
+  expect status(tab) == "Undo 16 of 17" and tab.count(css(".ending")) == 0
+  expect tab.texts(css(".score")) == ["2 of 3 home", "1 of 3 home"]
+  tab.press("escape")
+  expect tab.is_visible("Russet wins")
+
+  tab.click(second_line)
+  take_in()
+  tab.click("Play from here")
+  expect status(tab) == "Silver's turn. Pick a ringed animal." and story(tab).size == 15
+  expect not tab.is_visible("See what really happened")
+}
+
+fn shows_line(tab: BrowserTab, number: Int) -> Bool {
+  tab.bounding_box(css(".story li:nth-child({number})")).overlaps(tab.bounding_box(css("#details")))
+}
+
+test "a long story scrolls to the undo that's looked at, and back to its top afterward" {
+  set_time_limit(120s)
+  tab = resume(Example.russet_wins.played())
+  tab.resize(1366, 650)
+  tab.click(css(".story li:first-child button"))
+  for _ in 0..16 { tab.press("left") }
+
+  expect status(tab) == "Undo 1 of 17" and shows_line(tab, 17) and not shows_line(tab, 1)
+  tab.press("escape")
+  expect shows_line(tab, 1)
 }

@@ -1,10 +1,11 @@
 // "Hint", and how it's counted. In a test, a worker takes 10 ms.
 import test_tabs { BrowserTab, css, wait }
-import ./rules/animals { Animal }
-import ./state/contest { Assists }
-import ./tests/helpers/examples { Example }
-import ./tests/helpers/matches { Match, match_of }
-import ./tests/helpers/visitor {
+import ../rules/animals { Animal }
+import ../state/contest { Assists }
+import ./helpers/examples { Example }
+import ./helpers/matches { Match, match_of }
+import ./helpers/snow { tap_at }
+import ./helpers/visitor {
   begin_match, calm, has_counts, has_story_of, open_game, previewed, resume, row_for,
   save_elsewhere, saved_match, settle, standing, status, story, take_in, undo,
 }
@@ -185,4 +186,16 @@ test "a tab that missed a save lowers no count, by a hint or a take-back" {
   tab.press(each("?", "backspace"))
   settle()
   expect saved_match(tab) == newer.saved_text() and has_story_of(tab, played)
+}
+
+test "one tap on a hint's marker makes its undo" {
+  set_time_limit(120s)
+  tab = resume(Example.tracker_cuts_off.played().without_last(2), :phone)
+  calm(tab)
+  tab.tap("Hint")
+  settle()
+  expect tab.texts(css(".previewed .route")) == ["Back north-east, 2 strides"]
+  take_in()
+  tap_at(tab, 0.0, -1.0)
+  expect story(tab)[0] == "Hazel bounded 2 strides."
 }

@@ -1,9 +1,9 @@
 // Reads the picture back, and compares it with the scene.
 import test_tabs { css, wait }
-import ./night/snowfield
-import ./rules/grid { Heading, Print }
-import ./tests/helpers/snow { board, hover_at, ink_at, pixel_of }
-import ./tests/helpers/visitor { begin_match, open_game, row_for, settle, undo }
+import ../night/snowfield
+import ../rules/grid { Heading, Print }
+import ./helpers/snow { board, hover_at, ink_at, pixel_of }
+import ./helpers/visitor { Device, begin_match, open_game, row_for, settle, undo }
 
 with test_tabs
 
@@ -90,4 +90,19 @@ test "an undo of Russet's leaves its outline in Russet's color" {
   expect ink_at(tab, -0.575, 1.15) == :bare
   undo(tab, "Ember the fox", "Back west, 2 strides")
   expect ink_at(tab, -0.575, 1.15) == :russet
+}
+
+test "on a phone, a stride ends in an arrowhead that points the way that it was walked" {
+  set_time_limit(120s)
+  device = each(Device.all)
+  tab = open_game(device)
+
+  // Ember's trail runs east. These are a barb, and where one would be if the arrow were turned
+  // round.
+  inked = [(-1.38, 1.09), (-1.21, 1.09)].map(((column, row)) => {
+    (x, y) = pixel_of(tab, column, row)
+    tab.color_at(board(), x, y).a > 200
+  })
+
+  expect inked == [device == :phone, false]
 }

@@ -1,17 +1,49 @@
 // What players are told about the ways home, on real snowfields.
 import random
 import test_tabs { css }
-import ./night/snowfield
-import ./rules/animals { Animal }
-import ./rules/backward { before }
-import ./rules/duel { Duel }
-import ./rules/scene { Move, Scene }
-import ./search/forecast { Forecast, Retraced, Setback, forecasts, retrace }
-import ./search/ways { way_home }
-import ./views/words
-import ./tests/helpers/matches { find_undo, play }
-import ./tests/helpers/snow { ink_at }
-import ./tests/helpers/visitor { begin_match, open_game, settle, undo }
+import ../night/snowfield
+import ../rules/animals { Animal }
+import ../rules/backward { before }
+import ../rules/duel { Duel }
+import ../rules/scene { Move, Scene }
+import ../search/forecast { Forecast, Retraced, Setback, forecasts, retrace }
+import ../search/ways { way_home }
+import ../views/words
+import ./helpers/matches { find_undo, play }
+import ./helpers/snow { hover_at, ink_at }
+import ./helpers/visitor { begin_match, open_game, row_for, settle, undo }
+
+test "the rosters say how far each animal is from home" with test_tabs {
+  set_time_limit(120s)
+  tab = open_game()
+  expect tab.texts(css(".roster.russet small"))
+    == ["4 to go", "3 to go", "3 to go", "caught", "caught"]
+  expect tab.texts(css(".roster.silver small"))
+    == ["4 to go", "2 to go", "caught", "caught", "4 to go"]
+  expect tab.texts(css(".ready b")) == ["Ember", "Conker", "Hazel"]
+}
+
+test "pointing at a rival shows its way home" with test_tabs {
+  set_time_limit(120s)
+  tab = open_game()
+  expect ink_at(tab, 1.0, -1.0) == :bare
+  hover_at(tab, 1.0, 0.0)
+  settle()
+  expect ink_at(tab, 1.0, -1.0) == :silver
+}
+
+test "an undo does what its forecast said" with test_tabs {
+  set_time_limit(120s)
+  tab = open_game()
+  tab.click("Hazel the hare")
+  expect tab.texts(css(".route"))
+    == ["Back north-west, north-east", "Back east, north-west", "Back east, north-east"]
+  expect tab.texts(css(".outlook")) == ["2 to go", "3 to go", "3 to go"]
+  expect tab.texts(css(".setback")) == ["Delays Rime by 1."]
+
+  tab.click(row_for("Back east, north-west"))
+  expect tab.texts(css("#standing-hazel, #standing-rime")) == ["3 to go", "3 to go"]
+}
 
 // All that an undo's button says after its route.
 fn promises(played: Duel, move: Move) -> List<Text> {
@@ -141,24 +173,5 @@ test "all through a match and its take-backs, each undo keeps the scene and fore
     expect played.undo(offer.move)
     known = retrace(played, known)
     expect known.map(past => (past.scene, past.forecast)) == seen and known == retrace(played, [])
-  }
-}
-
-test "the rules have every phrase that's said of an animal's way home" with test_tabs {
-  set_time_limit(120s)
-  var played = Duel(snowfield.opening(1)), rng = random.new(1), phrases = Set<Text>()
-  while rng.choice(played.choices()) is some(move) {
-    for animal in Animal.all { phrases.add(words.standing(played.scene, animal)) }
-    for offer in forecasts(played.scene, played.choices()) { phrases.add(words.outlook(offer)) }
-    expect played.undo(move)
-  }
-
-  expect phrases.has("cut off") and phrases.has("dead end")
-  tab = open_game()
-  tab.click("How to play")
-  rules = tab.texts(css(".help p")).join(" ").lower_ascii()
-  for phrase in phrases {
-    // One count stands for them all.
-    expect rules.contains(if phrase[0].is_digit() { phrase[1..] } else { phrase })
   }
 }

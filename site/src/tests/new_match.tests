@@ -1,12 +1,41 @@
-// Presses that come as a match ends. On snowfield 22, the Elder wins with an undo of Pearl's.
-import test_tabs { BrowserTab, css }
-import ./tests/helpers/examples { Example }
-import ./tests/helpers/visitor {
-  await_the_ending, calm, open_game, play_out, save_elsewhere, saved_match, settle, status, story,
-  take_in,
+// Starting another match, from the dialog or the ending card.
+import test_tabs { BrowserTab, css, wait }
+import ./helpers/examples { Example }
+import ./helpers/visitor {
+  await_the_ending, begin_match, calm, open_game, play_out, row_for, save_elsewhere, saved_match,
+  settle, status, story, take_in,
 }
 
 with test_tabs
+
+test "a new match drops an undo that's being shown, or the computer's reply" {
+  set_time_limit(120s)
+  tab = open_game()
+  tab.click("Ember the fox")
+  tab.click(row_for("Back west, 3 strides"))
+  wait(each(300ms, 1400ms))
+  begin_match(tab, "cub", 1)
+  expect status(tab) == "Your turn. Pick a ringed animal."
+  wait(2s)
+  expect story(tab).is_empty() and status(tab) == "Your turn. Pick a ringed animal."
+  expect tab.is_visible("The Cub")
+}
+
+test "a field has to have a number in range, and canceling changes nothing" {
+  set_time_limit(120s)
+  tab = open_game()
+  tab.click("New match")
+  tab.click(css("#elder"))
+  for mistake in ["", "0", "10000", "snow"] {
+    tab.type(css("#field"), "7")
+    tab.type(css("#field"), mistake)
+    tab.press("enter")
+    expect tab.is_visible("A new match")
+  }
+
+  tab.click("Cancel")
+  expect tab.is_visible("Snowfield 1") and tab.is_visible("The Tracker")
+}
 
 fn silvers_player(tab: BrowserTab) -> Text { tab.texts(css(".roster.silver header p"))[0] }
 

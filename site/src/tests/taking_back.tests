@@ -1,11 +1,11 @@
 // "Take back", at every moment of a match.
 import test_tabs { becomes_true, css, wait }
-import ./rules/animals { Animal }
-import ./state/contest { Assists }
-import ./tests/helpers/matches { Match, match_of }
-import ./tests/helpers/old_saves
-import ./tests/helpers/snow { picture }
-import ./tests/helpers/visitor {
+import ../rules/animals { Animal }
+import ../state/contest { Assists }
+import ./helpers/matches { Match, match_of }
+import ./helpers/old_saves
+import ./helpers/snow { picture }
+import ./helpers/visitor {
   begin_match, calm, has_story_of, open_game, resume, row_for, saved_match, settle, standing,
   status, story, undo,
 }

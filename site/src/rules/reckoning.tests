@@ -1,7 +1,6 @@
-// Which of a finished match's undos really happened.
-import ./night/snowfield
-import ./rules/reckoning { Outcome, reckon }
-import ./tests/helpers/examples { Example }
+// Which of a finished match's undos really happened, on real snowfields.
+import ../night/snowfield
+import ../tests/helpers/examples { Example }
 
 // The numbers of the true undos, from the first that was made, then each side's count, and the
 // result.

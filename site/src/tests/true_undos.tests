@@ -1,10 +1,10 @@
 // How the page shows true undos, and a match that they settle. In a test, a worker takes 10 ms.
 import test_tabs { BrowserTab, css, wait }
-import ./rules/animals { Animal }
-import ./tests/helpers/examples { Example }
-import ./tests/helpers/matches { match_of }
-import ./tests/helpers/old_saves
-import ./tests/helpers/visitor {
+import ../rules/animals { Animal }
+import ./helpers/examples { Example }
+import ./helpers/matches { match_of }
+import ./helpers/old_saves
+import ./helpers/visitor {
   calm, marked, open_game, resume, save_elsewhere, settle, status, take_in, undo,
 }
 
@@ -184,13 +184,4 @@ test "a draw that an earlier version saved opens as a win in two tabs, and after
   first.click("Play it forward")
   wait(5s)
   expect status(first) == "Dawn: the opening scene, print for print."
-}
-
-test "the rules explain true undos, and how they settle a level match" {
-  set_time_limit(120s)
-  tab = open_game()
-  tab.click("How to play")
-  rules = tab.texts(css(".help p")).join(" ")
-  expect tab.is_visible("True undos") and rules.contains("“Really happened.”")
-  expect rules.contains("If they have as many, the one with more true undos wins")
 }

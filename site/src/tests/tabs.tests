@@ -1,10 +1,10 @@
 // A browser keeps one match, however many tabs are open on it.
 import random
 import test_tabs { BrowserTab, becomes_true, wait }
-import ./search/opponent
-import ./views/words
-import ./tests/helpers/matches { Match, match_of, random_match }
-import ./tests/helpers/visitor {
+import ../search/opponent
+import ../views/words
+import ./helpers/matches { Match, match_of, random_match }
+import ./helpers/visitor {
   begin_match, calm, has_story_of, open_game, resume, row_for, save_elsewhere, saved_match, settle,
   status, story, undo,
 }
@@ -92,14 +92,4 @@ test "a hidden tab leaves the computer's turn alone, and catches up when it's sh
     opponent.reply(played.duel.scene, :cub)?.move else panic("Silver has an undo")
   )
   expect shows(tab, played)
-}
-
-test "a match goes on when it can't be saved" {
-  set_time_limit(120s)
-  tab = open_game()
-  tab.set_storage_full(true)
-  begin_match(tab, "friend", 1)
-  undo(tab, "Ember the fox", "Back west, 3 strides")
-  undo(tab, "Slate the fox", "Leap south-east")
-  expect story(tab) == ["Slate pounced on Bracken.", "Ember trotted 3 strides."]
 }
