@@ -2,10 +2,34 @@
 // On the first field, Ember stands at (0, 1), at the end of a straight trail from the west.
 import test_tabs { css, wait }
 import ./helpers/matches { random_match }
-import ./helpers/snow { click_at, ink_at, tap_at }
-import ./helpers/visitor { begin_match, open_game, resume, row_for, settle, status, story, undo }
+import ./helpers/snow { click_at, hover_at, ink_at, tap_at }
+import ./helpers/visitor {
+  Device, begin_match, open_game, previewed, resume, row_for, settle, standing, status, story, undo,
+}
 
 with test_tabs
+
+test "the first turn goes as README.md shows" {
+  set_time_limit(120s)
+  device = each(Device.all)
+  tab = open_game(device)
+  expect tab.is_visible("Snowfield 1") and tab.is_visible("The Tracker")
+  if device == :phone { tap_at(tab, 0.0, 0.0) } else { click_at(tab, 0.0, 0.0) }
+  expect standing(tab, :hazel) == "3 to go"
+  expect tab.texts(css(".offers button")) == [
+    "1 Back north-west, north-east 2 to go",
+    "2 Back east, north-west 3 to go Delays Rime by 1.",
+    "3 Back east, north-east 3 to go",
+  ]
+
+  if device == :phone { tap_at(tab, 1.0, -1.0) } else { hover_at(tab, 1.0, -1.0) }
+  expect previewed(tab) == ["Hazel the hare", "Back east, north-west"]
+  if device == :phone { tap_at(tab, 1.0, -1.0) } else { click_at(tab, 1.0, -1.0) }
+  wait(4s)
+  expect tab.texts(css(".story button"))
+    == ["Rime wove 2 strides.", "Hazel bounded 2 strides. Delays Rime by 1."]
+  expect status(tab) == "Your turn. Pick a ringed animal."
+}
 
 test "an undo walks an animal back, and erases just the prints that it passes" {
   set_time_limit(120s)
