@@ -1,9 +1,11 @@
-// Picking an animal and making its undo, by mouse, finger and keyboard.
+// Picking an animal and making its undo, by mouse, finger and keyboard. The tests of the other
+// rules are in tests/.
+//
 // On the first field, Ember stands at (0, 1), at the end of a straight trail from the west.
 import test_tabs { css, wait }
-import ./helpers/matches { random_match }
-import ./helpers/snow { click_at, hover_at, ink_at, tap_at }
-import ./helpers/visitor {
+import ./tests/helpers/matches { random_match }
+import ./tests/helpers/snow { click_at, hover_at, ink_at, tap_at }
+import ./tests/helpers/visitor {
   Device, begin_match, open_game, previewed, resume, row_for, settle, standing, status, story, undo,
 }
 
